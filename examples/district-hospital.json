@@ -1,0 +1,39 @@
+{
+  "need": {"l_per_min": 500, "purity_percent": 93, "bar_gauge": 4.2},
+  "site": {"air_bar": 0.99, "celsius": 30},
+  "beds": {"litres": 700, "granules_kg": 450, "void_fraction": 0.6, "cells": 8},
+  "granules": {
+    "nitrogen": {
+      "rate_per_second": 0.6,
+      "uptake": [
+        {"bar": 0.5, "mol_per_kg": 0.22},
+        {"bar": 1, "mol_per_kg": 0.41},
+        {"bar": 3, "mol_per_kg": 1.0},
+        {"bar": 7, "mol_per_kg": 1.7}
+      ]
+    },
+    "oxygen": {
+      "rate_per_second": 1.5,
+      "uptake": [
+        {"bar": 1, "mol_per_kg": 0.115},
+        {"bar": 3, "mol_per_kg": 0.32},
+        {"bar": 7, "mol_per_kg": 0.66}
+      ]
+    },
+    "argon": {
+      "rate_per_second": 1.5,
+      "uptake": [
+        {"bar": 1, "mol_per_kg": 0.108},
+        {"bar": 3, "mol_per_kg": 0.3},
+        {"bar": 7, "mol_per_kg": 0.62}
+      ]
+    }
+  },
+  "compressor": {"free_air_l_per_min": 9000, "max_bar_gauge": 6.5},
+  "valves": {"product_kv": 6, "purge_kv": 0.6, "equalize_kv": 8, "vent_kv": 40},
+  "receiver": {"litres": 1500},
+  "controller": {
+    "tick_seconds": 0.5,
+    "timing": {"vent": 30, "purge": 90, "equalize": 6}
+  }
+}

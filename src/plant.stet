@@ -1,0 +1,57 @@
+// The plant file: everything that the engineer enters, in the units that data sheets use. Each
+// range is checked as the file is read. They're far wider than any real plant, and are there to
+// keep the arithmetic finite.
+import json { Json }
+import ./timing { Timing }
+import ./uptake
+
+// Litres a minute, measured at 0 °C and 1.01325 bar.
+pub type Flow = Decimal(1)
+pub type Percent = Decimal(2)
+
+type Amount = F64 where 0.0001 <= it <= 10_000_000.0, "must be from 0.0001 to 10000000"
+type Kv = F64 where 0.0 <= it <= 100_000.0, "must be from 0 to 100000"
+type Gauge = F64 where 0.0 <= it <= 100.0, "must be from 0 to 100"
+type Demand = Flow where 0 < it <= 10_000_000, "must be from 0.1 to 10000000"
+
+// A floor of 0.93 is a slip for 93, and would let plain air be quoted as oxygen.
+type Floor = Percent where 21 < it <= 100, "must be a percentage above air's 21, and at most 100"
+
+pub data Need { l_per_min: Demand, purity_percent: Floor, bar_gauge: Gauge }
+
+type AirPressure = F64 where 0.3 <= it <= 2.0, "must be from 0.3 to 2"
+type Celsius = F64 where -60.0 <= it <= 100.0, "must be from -60 to 100"
+
+pub data Site { air_bar: AirPressure, celsius: Celsius }
+
+type VoidFraction = F64 where 0.01 <= it < 1.0, "must be at least 0.01, and below 1"
+pub type CellCount = Int where 1 <= it <= 40
+
+// Each of the two beds.
+pub data Beds { litres: Amount, granules_kg: Amount, void_fraction: VoidFraction, cells: CellCount }
+
+pub data Uptake { rate_per_second: Amount, uptake: uptake.Points }
+pub data Granules { nitrogen: Uptake, oxygen: Uptake, argon: Uptake }
+pub data Compressor { free_air_l_per_min: Amount, max_bar_gauge: Gauge }
+pub data Valves { product_kv: Kv, purge_kv: Kv, equalize_kv: Kv, vent_kv: Kv }
+pub data Receiver { litres: Amount }
+
+type TickSeconds = F64 where 0.0001 <= it <= 3600.0, "must be from 0.0001 to 3600"
+
+pub data Controller { tick_seconds: TickSeconds, timing: Timing }
+
+pub data Plant {
+  need: Need,
+  site: Site,
+  beds: Beds,
+  granules: Granules,
+  compressor: Compressor,
+  valves: Valves,
+  receiver: Receiver,
+  controller: Controller,
+}
+
+pub Plant is Json
+
+// A misspelled name is an error, so that it can't go unnoticed.
+pub fn parse(source: [u8]) -> Plant { json.decode_strict<Plant>(source, accepts_non_finite: false) }

@@ -1,0 +1,37 @@
+import ./samples
+
+fn complaint(piece: Str, replacement: Str) -> Text {
+  _ = parse(samples.hospital_file_with(piece, replacement)) catch e { return "{e}" }
+  "accepted"
+}
+
+test "the example is read" {
+  hospital = samples.hospital()
+  expect hospital.need == Need { l_per_min: 500, purity_percent: 93, bar_gauge: 4.2 }
+  expect hospital.granules.nitrogen.uptake.size == 4
+}
+
+test "a number that makes no sense is refused, by name" {
+  expect complaint(`"purity_percent": 93`, `"purity_percent": 0.93`)
+    == `"need.purity_percent": must be a percentage above air's 21, and at most 100`
+  expect complaint(`"l_per_min": 500`, `"l_per_min": 0`)
+    == `"need.l_per_min": must be from 0.1 to 10000000`
+  expect complaint(`"litres": 700`, `"litres": -700`)
+    == `"beds.litres": must be from 0.0001 to 10000000`
+  expect complaint(`"litres": 700`, `"litres": 1e999`) == `"beds.litres": is out of range`
+  expect complaint(`"cells": 8`, `"cells": 0`) == `"beds.cells": must be 1 to 40`
+  expect complaint(`"equalize": 6`, `"equalize": 6.5`)
+    == `"controller.timing.equalize": must be a whole number`
+}
+
+test "a floor or a demand is never rounded" {
+  expect complaint(`"purity_percent": 93`, `"purity_percent": 93.004`)
+    == `"need.purity_percent": must have at most 2 digits after the point`
+  expect complaint(`"l_per_min": 500`, `"l_per_min": 500.04`)
+    == `"need.l_per_min": must have at most 1 digits after the point`
+}
+
+test "a misspelled name is refused" {
+  expect complaint(`"celsius": 30`, `"celsius": 30, "celcius": 45`)
+    == `"site": line 3: celcius isn't allowed here. Did you mean celsius?`
+}

@@ -1,0 +1,15 @@
+// Plants that several modules' tests share.
+import ./plant { Plant }
+
+pub const hospital_file: Str = embed "../examples/district-hospital.json"
+
+pub fn hospital() -> Plant {
+  plant.parse(hospital_file) catch _ { panic("the example is valid") }
+}
+
+// The example's file, with one piece of its text changed.
+pub fn hospital_file_with(piece: Str, replacement: Str) -> Text {
+  require hospital_file.count(piece) == 1
+
+  hospital_file.replace(piece, replacement)
+}
