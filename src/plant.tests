@@ -16,11 +16,11 @@ test "a number that makes no sense is refused, by name" {
     == `"need.purity_percent": must be a percentage above air's 21, and at most 100`
   expect complaint(`"l_per_min": 500`, `"l_per_min": 0`)
     == `"need.l_per_min": must be from 0.1 to 10000000`
-  expect complaint(`"litres": 700`, `"litres": -700`)
+  expect complaint(`"litres": 350`, `"litres": -350`)
     == `"beds.litres": must be from 0.0001 to 10000000`
-  expect complaint(`"litres": 700`, `"litres": 1e999`) == `"beds.litres": is out of range`
-  expect complaint(`"cells": 8`, `"cells": 0`) == `"beds.cells": must be 1 to 40`
-  expect complaint(`"equalize": 6`, `"equalize": 6.5`)
+  expect complaint(`"litres": 350`, `"litres": 1e999`) == `"beds.litres": is out of range`
+  expect complaint(`"cells": 12`, `"cells": 0`) == `"beds.cells": must be 1 to 40`
+  expect complaint(`"equalize": 8`, `"equalize": 8.5`)
     == `"controller.timing.equalize": must be a whole number`
 }
 

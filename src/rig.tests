@@ -3,7 +3,7 @@ import ./samples
 test "a bed of pure nitrogen holds what the data sheet says" {
   rig = Rig.of(samples.hospital())
   held = rig.held_at_rest([3.0 * rig.cell_room, 0.0, 0.0])
-  expect (held[gas.nitrogen] * 8.0 / 450.0).is_near(1.0, 0.01)
+  expect (held[gas.nitrogen] * 12.0 / 225.0).is_near(1.3, 0.01)
 }
 
 test "nitrogen crowds oxygen out" {

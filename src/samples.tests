@@ -13,3 +13,11 @@ pub fn hospital_file_with(piece: Str, replacement: Str) -> Text {
 
   hospital_file.replace(piece, replacement)
 }
+
+// The example with only three cells, which is quick to solve, and a floor that they can reach.
+pub fn coarse_hospital() -> Plant {
+  var coarse = hospital()
+  coarse.beds.cells = 3
+  coarse.need.purity_percent = 80
+  coarse
+}
