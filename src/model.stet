@@ -40,7 +40,8 @@ pub data HalfCycle {
   delivered: PerGas = [0.0; 3],
   lowest_purity: F64 = F64.infinity(),  // oxygen's share at the outlet
   lowest_bar: F64 = F64.infinity(),     // in the receiver
-  stage_ends: List<Pressures> = [],     // one for each Stage
+  highest_bed_bar: F64 = 0.0,
+  stage_ends: List<Pressures> = [],  // one for each Stage
 }
 
 // The hospital draws `wanted` moles. Below the pipeline's pressure it gets less, so that a draw
@@ -192,5 +193,6 @@ fn HalfCycle.run_stage(
     route(rig, passed.fed_bar, passed.feed, passed.link, edit work[..middle])
     route(rig, passed.resting_bar, passed.link, passed.vent, edit work[middle..])
     @carry(rig, passed, edit work)
+    @highest_bed_bar = max(@highest_bed_bar, passed.fed_bar)
   }
 }

@@ -1,0 +1,114 @@
+// Solves for the state that repeats from cycle to cycle.
+//
+// A real plant takes hours to settle, so the start of each half cycle is an educated guess, and not
+// where the last one ended. The guesses only affect the speed: what's accepted is a plain half
+// cycle that came back to its own start.
+import arrays
+import ./anderson { Accelerator }
+import ./gas { PerGas }
+import ./model { Cell, HalfCycle, State }
+import ./plant { Flow }
+import ./rig { Rig }
+import ./timing { Timing }
+
+// A cycle has settled when the gas that goes astray is at most this share of its product. Set
+// against the gas in store instead, a large receiver that's slowly emptying would look settled.
+const tolerance = 1e-5
+
+// Most cycles take 10 to 60.
+const max_half_cycles = 400
+
+// Only `settle` makes one of these.
+pub type Settled {
+  pub readonly timing: Timing,
+  pub readonly flow: Flow,  // what the hospital tries to draw
+  pub readonly run: HalfCycle,
+  pub readonly drift: F64,
+}
+  claim @drift <= 0.00001
+
+// Returns none if no repeating state was found.
+pub fn settle(rig: Rig, timing: Timing, flow: Flow, take start: State) -> Settled? {
+  claim if result is some(cycle) { cycle.timing == timing and cycle.flow == flow }
+
+  draw = gas.moles_per_second(F64(flow))
+  product = draw * F64(timing.half_cycle()) * rig.tick_seconds
+  var accelerator = Accelerator.new()
+  for _ in 0..max_half_cycles {
+    run = model.run_half_cycle(rig, timing, draw, start)
+    drift = moles_astray(start, run) / product
+    if drift <= tolerance { return Settled { timing, flow, run, drift } }
+
+    start = next_start(rig, edit accelerator, start, run, product)
+  }
+
+  none
+}
+
+// Adds up the moles by which the state moved, and those by which each gas failed to balance.
+fn moles_astray(start: State, run: HalfCycle) -> F64 {
+  before = bed_amounts(start)
+  var astray = 0.0
+  for at, after in bed_amounts(run.state) { astray += (after - before[at]).abs() }
+  for g in 0..3 {
+    astray += (run.state.receiver[g] - start.receiver[g]).abs()
+    astray += (run.fed[g] - run.vented[g] - run.delivered[g]).abs()
+  }
+
+  astray
+}
+
+fn bed_amounts(state: State) -> List<F64> {
+  var amounts = List<F64>()
+  for cell in state.cells {
+    amounts.extend(cell.free)
+    amounts.extend(cell.held)
+  }
+
+  amounts
+}
+
+fn cell_of(six: [F64]) -> Cell {
+  Cell { free: [six[0], six[1], six[2]], held: [six[3], six[4], six[5]] }
+}
+
+fn next_start(
+  rig: Rig,
+  edit accelerator: Accelerator,
+  start: State,
+  run: HalfCycle,
+  product: F64,
+) -> State {
+  // A large receiver's pressure creeps, so it's moved as if the receiver held no more than a bed.
+  room = min(rig.receiver_room, F64(rig.cells) * (rig.cell_room + rig.slope[gas.nitrogen]))
+  stored = gas.total(start.receiver) / rig.receiver_room * room
+  gained = gas.total(run.state.receiver) - gas.total(start.receiver)
+  image = bed_amounts(run.state) + [max(stored + gained, stored / 2.0)]
+  var guess = accelerator.next(bed_amounts(start) + [stored], image)
+
+  // The accelerator doesn't know that amounts are positive.
+  for at, edit amount in guess { amount = max(amount, image[at] / 10.0) }
+
+  // Above the bed's highest pressure the check valve never opens, and gives no hint of the answer.
+  last = guess.size - 1
+  receiver_bar = min(guess[last] / room, run.highest_bed_bar)
+  State {
+    cells: guess[..last].chunks(6).map(six => cell_of(six)),
+    receiver: gas.scaled(final_mixture(start, run, product), receiver_bar * rig.receiver_room),
+  }
+}
+
+// A half cycle renews only part of the receiver's gas. This returns the shares that the receiver
+// would end up with, if the beds went on making the same product.
+fn final_mixture(start: State, run: HalfCycle, product: F64) -> PerGas {
+  before = gas.total(start.receiver)
+  after = gas.total(run.state.receiver)
+  inflow = after - before + gas.total(run.delivered)
+  renewed = -(-max(inflow, product) / after).expm1()
+  shares = arrays.map([gas.nitrogen, gas.oxygen, gas.argon], g => {
+    share = start.receiver[g] / before
+    max(share + (run.state.receiver[g] / after - share) / renewed, 0.0)
+  })
+
+  gas.scaled(shares, 1.0 / gas.total(shares))
+}

@@ -1,0 +1,69 @@
+import ./plant { Plant }
+import ./reference { Reference }
+import ./samples
+
+fn settle_plant(plant: Plant, flow: Flow) -> Settled? {
+  rig = Rig.of(plant)
+  settle(rig, plant.controller.timing, flow, State.cold(rig))
+}
+
+test "the answer is where the reference plant ends up, when it's just left running" {
+  set_time_limit(120s)
+  var hospital = samples.coarse_hospital()
+  hospital.receiver.litres = 400.0
+  hospital.need.bar_gauge = 3.0
+  cycle = settle_plant(hospital, 400) else panic("it settles")
+  var slow = Reference(hospital)
+  for _ in 0..30 { slow.run_cycle(400.0) }
+  expect cycle.run.lowest_purity.is_near(slow.lowest_purity, 0.003)
+  expect cycle.run.lowest_bar.is_near(slow.lowest_bar, 0.03)
+}
+
+test "a settled cycle stays put for hundreds more" {
+  var hospital = samples.coarse_hospital()
+  hospital.receiver.litres = each(20.0, 1500.0, 100_000.0)
+  cycle = settle_plant(hospital, 300) else panic("it settles")
+  rig = Rig.of(hospital)
+  var run = cycle.run
+  for _ in 0..400 {
+    run = model.run_half_cycle(rig, cycle.timing, gas.moles_per_second(300.0), run.state)
+  }
+
+  expect run.lowest_purity.is_near(cycle.run.lowest_purity, 2e-5)
+  expect run.lowest_bar.is_near(cycle.run.lowest_bar, 2e-4)
+}
+
+test "tiny and huge draws, receivers and cycles all settle" {
+  var hospital = samples.coarse_hospital()
+  hospital.receiver.litres = each(20.0, 1500.0, 100_000.0)
+  hospital.controller.timing = each(
+    Timing { vent: 5, purge: 5, equalize: 2 },
+    Timing { vent: 200, purge: 0, equalize: 0 },
+    Timing { vent: 0, purge: 100, equalize: 20 },
+  )
+  expect settle_plant(hospital, each(Flow.units(1), Flow(100), Flow(1500))) is not none
+}
+
+test "a vast receiver that's living off its store hasn't settled" {
+  var hospital = samples.coarse_hospital()
+  hospital.receiver.litres = 10_000_000.0
+  hospital.valves.product_kv = 0.0
+  rig = Rig.of(hospital)
+  var state = State.cold(rig)
+  state.receiver = gas.scaled([0.0, 1.0, 0.0], 7.0 * rig.receiver_room)
+  for _ in 0..100 {
+    state = model.run_half_cycle(rig, hospital.controller.timing, 0.01, state).state
+  }
+
+  run = model.run_half_cycle(rig, hospital.controller.timing, 0.01, state)
+  expect run.lowest_purity == 1.0 and run.lowest_bar > 6.99
+  expect moles_astray(state, run) >= gas.total(run.delivered)
+}
+
+test "a cycle too short to move a measurable amount of gas isn't called settled" {
+  var hospital = samples.coarse_hospital()
+  hospital.receiver.litres = 10_000_000.0
+  hospital.controller.tick_seconds = 0.0001
+  hospital.controller.timing = Timing { vent: 1, purge: 0, equalize: 0 }
+  expect settle_plant(hospital, 0.1) is none
+}
