@@ -18,6 +18,6 @@ pub fn hospital_file_with(piece: Str, replacement: Str) -> Text {
 pub fn coarse_hospital() -> Plant {
   var coarse = hospital()
   coarse.beds.cells = 3
-  coarse.need.purity_percent = 80
+  coarse.need.purity_percent = 74
   coarse
 }
