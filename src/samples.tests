@@ -1,5 +1,6 @@
 // Plants that several modules' tests share.
 import ./plant { Plant }
+import ./timing { Timing }
 
 pub const hospital_file: Str = embed "../examples/district-hospital.json"
 
@@ -20,4 +21,13 @@ pub fn coarse_hospital() -> Plant {
   coarse.beds.cells = 3
   coarse.need.purity_percent = 74
   coarse
+}
+
+// Granules that hold little argon, so that it builds up in the product when the draw is small.
+pub fn argon_hospital() -> Plant {
+  var spoiled = hospital()
+  spoiled.controller.timing = Timing { vent: 70, purge: 20, equalize: 16 }
+  for edit point in spoiled.granules.argon.uptake { point.mol_per_kg /= 4.0 }
+  spoiled.need.purity_percent = 90
+  spoiled
 }

@@ -1,0 +1,66 @@
+// Finds the most that a plant can deliver at one timing.
+import ./bracket { Bracket }
+import ./gas
+import ./model { State }
+import ./plant { Flow, Need }
+import ./quote { Quote }
+import ./rig { Rig }
+import ./settle { Settled }
+import ./timing { Timing }
+
+pub data Capacity {
+  timing: Timing,
+  best: Quote? = none,  // the largest draw that passed
+  nearest: Miss? = none,
+  unsettled: Int = 0,  // draws that were passed over because their cycle didn't settle
+}
+
+// The failed cycle that came closest. It has no flow, since none may be quoted.
+pub data Miss { purity: F64, bar_gauge: F64, margin: F64 }
+
+pub fn Capacity.flow(self) -> Flow {
+  if @best is some(quote) { quote.flow() } else { 0 }
+}
+
+pub spec fn is_for(quote: Quote, rig: Rig, need: Need, timing: Timing) -> Bool {
+  identical(quote.need, need)
+    and identical(quote.air_bar, rig.air_bar)
+    and quote.cycle.timing == timing
+}
+
+// Even with all of the oxygen that the compressor takes in, this many tenths of a litre a minute
+// would be below the floor.
+fn impossible_draw(rig: Rig, need: Need) -> Int {
+  oxygen = rig.compressor * gas.air[gas.oxygen] / gas.moles_per_second(0.1)
+  (oxygen * 100.0 / F64(need.purity_percent)).floor().to_int().map(tenths => tenths + 2)
+    else panic("the plant file's ranges keep this finite")
+}
+
+pub fn find(rig: Rig, need: Need, timing: Timing) -> Capacity {
+  claim result.timing == timing
+  claim if result.best is some(best) { is_for(best, rig, need, timing) and best.flow() > 0 }
+
+  var capacity = Capacity { timing }
+  var draws = Bracket(impossible_draw(rig, need)), start = State.cold(rig)
+  while draws.next() is some(tenths) {
+    cycle = settle.settle(rig, timing, Flow.units(tenths), start) else {
+      capacity.unsettled += 1
+      draws.record(tenths, bracket.unknown)
+      continue
+    }
+
+    margin = quote.margin(cycle, need, rig.air_bar)
+    draws.record(tenths, margin)
+    start = cycle.run.state
+    if Quote.of(cycle, need, rig.air_bar) is some(passed) {
+      if passed.flow() > capacity.flow() { capacity.best = passed }
+    } else if margin > capacity.nearest_margin() {
+      bar_gauge = cycle.run.lowest_bar - rig.air_bar
+      capacity.nearest = Miss { purity: cycle.run.lowest_purity, bar_gauge, margin }
+    }
+  }
+
+  capacity
+}
+
+pub fn Capacity.nearest_margin(self) -> F64 { @nearest?.margin else bracket.unknown }
