@@ -43,7 +43,7 @@ pub fn find(rig: Rig, need: Need, timing: Timing) -> Capacity {
   var capacity = Capacity { timing }
   var draws = Bracket(impossible_draw(rig, need)), start = State.cold(rig)
   while draws.next() is some(tenths) {
-    cycle = settle.settle(rig, timing, Flow.units(tenths), start) else {
+    cycle = settle.settle(rig, timing, Flow.units(tenths), copy start) else {
       capacity.unsettled += 1
       draws.record(tenths, bracket.unknown)
       continue

@@ -1,0 +1,49 @@
+// Sets a plant's capacity against the hospital's demand.
+import ./capacity { Capacity }
+import ./model { State }
+import ./plant { Flow, Need }
+import ./quote { Quote }
+import ./rig { Rig }
+import ./settle
+import ./timing { Timing }
+
+pub type Supply {
+  pub readonly need: Need,
+  pub readonly capacity: Capacity,
+  // The cycle to run. It draws more than the demand if only a larger draw is pure enough.
+  pub readonly running: Quote?,
+  pub readonly shortfall: Flow,
+}
+  // The shortfall is exactly the demand that's beyond the capacity.
+  claim match @capacity.best {
+    some(best) => @shortfall == max(@need.l_per_min - best.cycle.flow, 0)
+    none => @shortfall == @need.l_per_min
+  }
+  // Whatever isn't shown as short comes from a cycle that passed.
+  claim match @running {
+    some(running) => running.cycle.flow + @shortfall >= @need.l_per_min
+    none => @shortfall == @need.l_per_min
+  }
+
+pub fn assess(rig: Rig, need: Need, timing: Timing) -> Supply {
+  claim identical(result.need, need) and result.capacity.timing == timing
+
+  // Purity is never traded: both cycles are held to the hospital's own floor, however short it is.
+  claim if result.capacity.best is some(best) { capacity.is_for(best, rig, need, timing) }
+  claim if result.running is some(running) { capacity.is_for(running, rig, need, timing) }
+
+  found = capacity.find(rig, need, timing)
+  demand = need.l_per_min
+  best = found.best else return Supply { need, capacity: found, running: none, shortfall: demand }
+  if best.flow() <= demand {
+    return Supply { need, capacity: found, running: best, shortfall: demand - best.flow() }
+  }
+
+  // A smaller draw isn't always purer, so the demand has to pass in its own right.
+  running = quote_at(rig, need, timing, demand) else best
+  Supply { need, capacity: found, running, shortfall: 0 }
+}
+
+fn quote_at(rig: Rig, need: Need, timing: Timing, flow: Flow) -> Quote? {
+  Quote.of(try settle.settle(rig, timing, flow, State.cold(rig)), need, rig.air_bar)
+}

@@ -1,0 +1,38 @@
+import ./plant { Plant }
+import ./samples
+
+fn with_demand(take plant: Plant, demand: Flow) -> Supply {
+  plant.need.l_per_min = demand
+  assess(Rig.of(plant), plant.need, plant.controller.timing)
+}
+
+test "more demand only adds to the shortfall" {
+  most = with_demand(samples.coarse_hospital(), 500).capacity.flow()
+  extra = each(Flow(0), Flow.units(1), Flow(9000))
+  supply = with_demand(samples.coarse_hospital(), most + extra)
+  expect supply.shortfall == extra
+  expect supply.running is some(running)
+    and running.flow() == most
+    and running.cycle.run.lowest_purity >= 0.74
+}
+
+test "a demand within reach gets a cycle of its own" {
+  supply = with_demand(samples.coarse_hospital(), 100)
+  expect supply.shortfall == 0
+  expect supply.running is some(running)
+    and running.flow() == 100
+    and running.cycle.run.lowest_purity > 0.76
+}
+
+test "a demand so small that argon spoils it is met from a larger draw" {
+  supply = with_demand(samples.argon_hospital(), 10)
+  expect supply.shortfall == 0
+  expect supply.running is some(running) and running.flow() == supply.capacity.flow()
+}
+
+test "with no quote, all of the demand is short" {
+  var hospital = samples.coarse_hospital()
+  hospital.need.purity_percent = 99
+  supply = with_demand(hospital, 500)
+  expect supply.shortfall == 500 and supply.running is none
+}
