@@ -1,0 +1,86 @@
+// These tests run the real main on a simulated machine.
+import json
+import server/scenarios { CommandResult, run_command, write_file }
+import ./samples
+
+fn run_on(command: Str, file: Str) -> CommandResult {
+  write_file("plant.json", file)
+  run_command("{command} plant.json")
+}
+
+fn with_tool(scene: fn()) { scenarios.run(main, autostart: false, scene) }
+
+const checked: Str = embed "../test/check.out"
+
+test "the example's entered timing falls short" with scenarios {
+  with_tool(() => {
+    expect run_on("check", samples.hospital_file) == CommandResult { exit_code: 1, stdout: checked }
+  })
+}
+
+test "a demand that's met exits with 0" with scenarios {
+  with_tool(() => {
+    ran = run_on("check", samples.hospital_file_with(`"l_per_min": 500`, `"l_per_min": 300`))
+    expect ran.exit_code == 0
+    expect ran.stdout.contains(
+      "Demand: met, with 300.0 L/min at 93.64% oxygen and 4.93 bar gauge\n"
+    )
+    expect ran.stdout.contains("Settled cycle at 300.0 L/min")
+  })
+}
+
+test "no output is quoted when the floor is out of reach" with scenarios {
+  var hospital = samples.coarse_hospital()
+  hospital.need.purity_percent = 93
+  with_tool(() => {
+    ran = run_on("check", json.encode(hospital))
+    expect ran.exit_code == 1
+    expect ran.stdout.contains("Most output: none. The nearest cycle had 77.43% oxygen")
+    expect ran.stdout.contains("Demand: SHORTFALL of 500.0 L/min, which is all of it\n")
+    expect not ran.stdout.contains("L/min at")
+  })
+}
+
+test "no output is quoted when no cycle settles" with scenarios {
+  var hospital = samples.coarse_hospital()
+  hospital.beds.cells = 1
+  hospital.compressor.free_air_l_per_min = 1.0
+  hospital.receiver.litres = 10_000_000.0
+  hospital.controller.tick_seconds = 0.0001
+  hospital.controller.timing.vent = 1
+  hospital.controller.timing.purge = 0
+  with_tool(() => {
+    ran = run_on("check", json.encode(hospital))
+    expect ran.exit_code == 1
+    expect ran.stdout.contains("Most output: none, since no cycle settled\n")
+    expect ran.stdout.contains("Left out: 2 draws at which the cycle didn't settle\n")
+  })
+}
+
+test "a demand that argon spoils isn't simply called met" with scenarios {
+  var hospital = samples.argon_hospital()
+  hospital.need.l_per_min = 10
+  with_tool(() => {
+    ran = run_on("check", json.encode(hospital))
+    expect ran.exit_code == 0 and ran.stdout.contains("Demand: met only by drawing 7")
+  })
+}
+
+test "a mistyped uptake point gets a warning" with scenarios {
+  with_tool(() => {
+    ran = run_on("check", samples.hospital_file_with("0.59", "0.95"))
+    expect ran.stdout.contains("WARNING: the curve fitted for nitrogen misses one of its points by")
+  })
+}
+
+test "a bad file exits with 2, and prints no report" with scenarios {
+  with_tool(() => {
+    expect run_command("check x")
+      == CommandResult { exit_code: 2, stderr: "oxyplant: \"x\": no such file or folder\n" }
+    expect run_on("check", samples.hospital_file_with(`"vent": 50`, `"vent": 50.5`))
+      == CommandResult {
+        exit_code: 2,
+        stderr: "oxyplant: \"controller.timing.vent\": must be a whole number\n",
+      }
+  })
+}

@@ -1,0 +1,120 @@
+// Words the results. Each flow that's shown as output is read from a Quote.
+import unicode
+import ./capacity { Capacity }
+import ./gas
+import ./model { Cell }
+import ./plant { Plant }
+import ./quote { Quote }
+import ./supply { Supply }
+import ./timing { Timing }
+import ./uptake
+
+// Purity and pressure are rounded down, so that a near miss never reads as a pass.
+fn rounded_down(value: F64) -> Text { ((value * 100.0).floor() / 100.0).to_fixed(2) }
+
+fn percent(share: F64) -> Text { "{rounded_down(share * 100.0)}%" }
+
+fn seconds(plant: Plant, ticks: Int) -> Text {
+  "{(F64(ticks) * plant.controller.tick_seconds).round_to(4)} s"
+}
+
+fn ticks(timing: Timing) -> Text {
+  "vent {timing.vent}, purge {timing.purge}, equalize {timing.equalize}"
+}
+
+fn indented_table(rows: [List<Text>], alignments: [unicode.Align]) -> Text {
+  unicode.format_table(rows, alignments).lines().map(line => "  {line}\n").join("")
+}
+
+const tolerable_miss = 0.1
+
+pub fn heading(plant: Plant) -> Text {
+  need = plant.need
+  var text = "Need: {need.l_per_min} L/min, at least {need.purity_percent}% oxygen, "
+  text += "at least {need.bar_gauge} bar gauge\n"
+  text += "These are estimates, with {plant.beds.cells.with_noun("cell", "cells")} to a bed. "
+  text += "Check the real plant with an oxygen analyzer.\n"
+  text += curve_warning("nitrogen", plant.granules.nitrogen.uptake)
+  text += curve_warning("oxygen", plant.granules.oxygen.uptake)
+  text + curve_warning("argon", plant.granules.argon.uptake)
+}
+
+fn curve_warning(name: Str, points: uptake.Points) -> Text {
+  miss = uptake.fit(points).worst_miss(points)
+  if miss <= tolerable_miss { return "" }
+  "WARNING: the curve fitted for {name} misses one of its points by {(miss * 100.0).to_fixed(0)}%.\n"
+}
+
+fn output(quote: Quote) -> Text {
+  run = quote.cycle.run
+  gauge = rounded_down(run.lowest_bar - quote.air_bar)
+  "{quote.flow()} L/min at {percent(run.lowest_purity)} oxygen and {gauge} bar gauge"
+}
+
+fn most_output(capacity: Capacity) -> Text {
+  if capacity.best is some(best) { return output(best) }
+  miss = capacity.nearest else return "none, since no cycle settled"
+  gauge = rounded_down(miss.bar_gauge)
+  "none. The nearest cycle had {percent(miss.purity)} oxygen and {gauge} bar gauge"
+}
+
+fn verdict(supply: Supply) -> Text {
+  running = supply.running else return "SHORTFALL of {supply.shortfall} L/min, which is all of it"
+  if supply.shortfall > 0 {
+    "SHORTFALL of {supply.shortfall} L/min. Draw no more than {running.flow()} L/min"
+  } else if running.flow() > supply.need.l_per_min {
+    "met only by drawing {running.flow()} L/min and venting the surplus. The demand alone fails"
+  } else {
+    "met, with {output(running)}"
+  }
+}
+
+pub fn summary(title: Str, plant: Plant, supply: Supply) -> Text {
+  timing = supply.capacity.timing
+  var text = "\n{title}: {ticks(timing)} (ticks of {seconds(plant, 1)}, "
+  text += "a cycle of {seconds(plant, timing.cycle())})\n"
+  text += "  Most output: {most_output(supply.capacity)}\n"
+  text += "  Demand: {verdict(supply)}\n"
+  if supply.capacity.unsettled > 0 {
+    draws = supply.capacity.unsettled.with_noun("draw", "draws")
+    text += "  Left out: {draws} at which the cycle didn't settle\n"
+  }
+
+  text
+}
+
+// Adding zero turns -0 into 0.
+fn gauge(bar: F64, air_bar: F64) -> Text { ((bar - air_bar).round_to(2) + 0.0).to_fixed(2) }
+
+fn profile(cells: [Cell]) -> Text {
+  cells.map(cell => (gas.oxygen_share(cell.free) * 100.0).to_fixed(0)).join(" ")
+}
+
+pub fn settled_cycle(supply: Supply) -> Text {
+  quote = supply.running else return ""
+  timing = quote.cycle.timing
+  run = quote.cycle.run
+  var rows: List<List<Text>> = [["ticks", "bed A", "bed B", "A", "B", "receiver"]]
+  for slot in timing.schedule() {
+    if slot.start == slot.end { continue }
+    ends = run.stage_ends[Int(slot.stage)]
+    is_a_fed = slot.start < timing.half_cycle()
+    rows.push([
+      "{slot.start}-{slot.end}",
+      slot.bed_a.name,
+      slot.bed_b.name,
+      gauge(if is_a_fed { ends.fed } else { ends.resting }, quote.air_bar),
+      gauge(if is_a_fed { ends.resting } else { ends.fed }, quote.air_bar),
+      gauge(ends.receiver, quote.air_bar),
+    ])
+  }
+
+  middle = run.state.cells.size / 2
+  recovery = run.delivered[gas.oxygen] / run.fed[gas.oxygen]
+  var text = "\nSettled cycle at {quote.flow()} L/min, with bar gauge at the end of each step\n"
+  text += indented_table(rows, [:left, :left, :left, :right, :right, :right])
+  text += "  Oxygen % in each cell at tick 0, from the bottom up\n"
+  text += "    bed A: {profile(run.state.cells[..middle])}\n"
+  text += "    bed B: {profile(run.state.cells[middle..].reversed())}\n"
+  text + "  The product has {(recovery * 100.0).to_fixed(0)}% of the oxygen that's fed in.\n"
+}

@@ -1,0 +1,27 @@
+#!/bin/sh
+# Runs the built program, $PROGRAM, on the example plant. It starts in an empty folder.
+set -eu
+
+here=$(dirname "$0")
+example=$here/../examples/district-hospital.json
+
+# Runs the program, saves what it prints in the files out and err, and checks its exit code.
+expect_exit() {
+  expected_code=$1
+  shift
+  code=0
+  "$PROGRAM" "$@" > out 2> err || code=$?
+  if [ "$code" != "$expected_code" ]; then
+    echo "$*: expected exit code $expected_code, but got $code: $(cat err)"
+    exit 1
+  fi
+}
+
+expect_exit 1 check "$example"
+diff "$here/check.out" out
+
+expect_exit 2 check missing.json
+grep -q 'no such file or folder' err
+
+expect_exit 0 --help
+grep -q usage out
