@@ -34,6 +34,10 @@
   "receiver": {"litres": 1500},
   "controller": {
     "tick_seconds": 0.5,
-    "timing": {"vent": 50, "purge": 40, "equalize": 8}
+    "timing": {"vent": 50, "purge": 40, "equalize": 8},
+    "search": {
+      "shortest": {"vent": 10, "purge": 0, "equalize": 0},
+      "longest": {"vent": 120, "purge": 80, "equalize": 20}
+    }
   }
 }

@@ -2,14 +2,21 @@
 import cli
 import io
 import system
+import ./capacity
 import ./plant { Plant }
 import ./report
 import ./rig { Rig }
+import ./search
 import ./supply { Supply }
 
 // Estimates the purity and output of a two-bed oxygen plant. Exits with 1 if there's a shortfall.
 type Command =
-  | check(plant: cli.File)  // report on the timing that the plant file gives
+  | check(plant: cli.File)           // report on the timing that the plant file gives
+  | search(plant: cli.File, Effort)  // find the timing that gives the most output
+
+data Effort {
+  exhaustive: Bool,  // try every timing in the range, which may take very long
+}
 
 Command is cli.Cli
 
@@ -23,11 +30,29 @@ fn check(plant: Plant) -> Outcome {
   Outcome { text, supply: entered }
 }
 
+fn search_timings(plant: Plant, effort: Effort) -> Outcome {
+  rig = Rig.of(plant)
+  controller = plant.controller
+  entered = supply.assess(rig, plant.need, controller.timing)
+  found = search.run(controller.search, controller.timing, effort.exhaustive, timing => {
+    search.Score.of(capacity.find(rig, plant.need, timing))
+  })
+
+  best = supply.assess(rig, plant.need, found.best)
+  text = report.heading(plant)
+    + report.summary("Entered timing", plant, entered)
+    + report.summary("Best timing", plant, best)
+    + report.search_notes(found)
+    + report.settled_cycle(best)
+  Outcome { text, supply: best }
+}
+
 fn read_plant(file: cli.File) -> Plant { plant.parse(io.read(file.path())) }
 
 fn run(command: Command) -> Outcome {
   match command {
     :check(file) => check(read_plant(file))
+    :search(file, effort) => search_timings(read_plant(file), effort)
   }
 }
 

@@ -2,6 +2,7 @@
 import json
 import server/scenarios { CommandResult, run_command, write_file }
 import ./samples
+import ./timing { Timing }
 
 fn run_on(command: Str, file: Str) -> CommandResult {
   write_file("plant.json", file)
@@ -81,6 +82,34 @@ test "a bad file exits with 2, and prints no report" with scenarios {
       == CommandResult {
         exit_code: 2,
         stderr: "oxyplant: \"controller.timing.vent\": must be a whole number\n",
+      }
+  })
+}
+
+test "a search mends the shortfall, and check agrees with it" with scenarios {
+  var hospital = samples.coarse_hospital()
+  hospital.controller.search.shortest = Timing { vent: 62, purge: 20, equalize: 12 }
+  hospital.controller.search.longest = Timing { vent: 63, purge: 21, equalize: 12 }
+  with_tool(() => {
+    ran = run_on("search", json.encode(hospital))
+    expect ran.exit_code == 0 and ran.stdout.contains("Timings tried: 4\n")
+    expect ran.stdout.contains("Demand: SHORTFALL") and ran.stdout.contains("Demand: met")
+    expect ran.stdout.contains("The purge time is at the edge of the search range")
+
+    (_, some(best)) = ran.stdout.cut_text("Best timing: ") else panic("there's a best timing")
+    words = best.replace(",", "").words().list()
+    ticks = [1, 3, 5].map(at => words[at].to_int() else panic("ticks are whole"))
+    hospital.controller.timing = Timing { vent: ticks[0], purge: ticks[1], equalize: ticks[2] }
+    expect run_on("check", json.encode(hospital)).stdout.contains(best.cut_text("  Timings").0)
+  })
+}
+
+test "a range that's upside down is refused" with scenarios {
+  with_tool(() => {
+    expect run_on("search", samples.hospital_file_with(`"vent": 120`, `"vent": 9`))
+      == CommandResult {
+        exit_code: 2,
+        stderr: "oxyplant: \"controller.search\": has a step whose shortest is above its longest\n",
       }
   })
 }

@@ -2,7 +2,7 @@
 // range is checked as the file is read. They're far wider than any real plant, and are there to
 // keep the arithmetic finite.
 import json { Json }
-import ./timing { Timing }
+import ./timing { Range, Timing }
 import ./uptake
 
 // Litres a minute, measured at 0 °C and 1.01325 bar.
@@ -38,7 +38,7 @@ pub data Receiver { litres: Amount }
 
 type TickSeconds = F64 where 0.0001 <= it <= 3600.0, "must be from 0.0001 to 3600"
 
-pub data Controller { tick_seconds: TickSeconds, timing: Timing }
+pub data Controller { tick_seconds: TickSeconds, timing: Timing, search: Range }
 
 pub data Plant {
   need: Need,

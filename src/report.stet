@@ -5,6 +5,7 @@ import ./gas
 import ./model { Cell }
 import ./plant { Plant }
 import ./quote { Quote }
+import ./search { Search }
 import ./supply { Supply }
 import ./timing { Timing }
 import ./uptake
@@ -78,6 +79,20 @@ pub fn summary(title: Str, plant: Plant, supply: Supply) -> Text {
   if supply.capacity.unsettled > 0 {
     draws = supply.capacity.unsettled.with_noun("draw", "draws")
     text += "  Left out: {draws} at which the cycle didn't settle\n"
+  }
+
+  text
+}
+
+pub fn search_notes(search: Search) -> Text {
+  var text = "  Timings tried: {search.tried.size}\n"
+  unsettled = search.tried.count((_, score) => score.has_unsettled)
+  if unsettled > 0 {
+    text += "  Timings with a draw that didn't settle: {unsettled}\n"
+  }
+
+  for stage in search.steps_at_edge() {
+    text += "  The {stage.name} time is at the edge of the search range, so try a wider one\n"
   }
 
   text

@@ -93,3 +93,31 @@ pub fn Timing.schedule(self) -> [Slot; 6] {
   delay = @half_cycle()
   [vent, purge, equalize, vent.mirrored(delay), purge.mirrored(delay), equalize.mirrored(delay)]
 }
+
+// The timings that a search may choose from.
+pub data Range { shortest: Timing, longest: Timing }
+  where shortest.vent <= longest.vent
+      and shortest.purge <= longest.purge
+      and shortest.equalize <= longest.equalize, "has a step whose shortest is above its longest"
+
+pub Range is Json
+
+pub fn Range.has(self, timing: Timing) -> Bool {
+  claim result == every stage: Stage {
+    @shortest.ticks(stage) <= timing.ticks(stage) <= @longest.ticks(stage)
+  }
+
+  @shortest.vent <= timing.vent <= @longest.vent
+    and @shortest.purge <= timing.purge <= @longest.purge
+    and @shortest.equalize <= timing.equalize <= @longest.equalize
+}
+
+pub fn Range.nearest(self, vent: Int, purge: Int, equalize: Int) -> Timing {
+  claim @has(result)
+
+  Timing {
+    vent: vent.clamp(@shortest.vent, @longest.vent),
+    purge: purge.clamp(@shortest.purge, @longest.purge),
+    equalize: equalize.clamp(@shortest.equalize, @longest.equalize),
+  }
+}

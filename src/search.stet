@@ -1,0 +1,140 @@
+// Searches a range of timings for the one that gives the most output.
+import arrays
+import parallel
+import ./capacity { Capacity }
+import ./plant { Flow }
+import ./timing { Range, Stage, Timing }
+
+pub data Score {
+  flow: Flow,      // 0 if there's no quote
+  tie_break: F64,  // the purity, or with no quote how near it came, which leads toward one
+  has_unsettled: Bool = false,
+}
+
+pub fn Score.of(found: Capacity) -> Score {
+  claim result.flow == found.flow()
+
+  Score {
+    flow: found.flow(),
+    tie_break: found.best?.cycle.run.lowest_purity else found.nearest_margin(),
+    has_unsettled: found.unsettled > 0,
+  }
+}
+
+fn Score.beats(self, other: Score) -> Bool {
+  @flow > other.flow or (@flow == other.flow and @tie_break > other.tie_break)
+}
+
+pub type Search {
+  pub readonly range: Range,
+  pub readonly tried: Map<Timing, Score>,
+  pub readonly best: Timing,
+  pub readonly best_score: Score,
+}
+  claim @range.has(@best)
+  claim @tried.get(@best) is some(score) and score.flow == @best_score.flow
+  claim every _, score in @tried { score.flow <= @best_score.flow }
+
+fn Search.record(edit self, timing: Timing, score: Score) {
+  require @range.has(timing), not @tried.has(timing)
+
+  @tried[timing] = score
+  if score.beats(@best_score) {
+    @best = timing
+    @best_score = score
+  }
+}
+
+fn Search.try_all(edit self, timings: [Timing], score: pure fn(Timing) -> Score) {
+  untried = Set.of(timings).keys().filter(timing => not @tried.has(timing))
+  for at, each_score in parallel.map(untried, score) { @record(untried[at], each_score) }
+}
+
+// A number of ticks for each Stage.
+type Strides = [Int; 3]
+
+// Enough to keep every core busy, without listing a vast range at once.
+const batch_size = 1000
+
+fn Search.sweep(edit self, strides: Strides, score: pure fn(Timing) -> Score) {
+  low = @range.shortest
+  high = @range.longest
+  var batch = List<Timing>()
+
+  // Going a stride past the end brings in the longest timing.
+  for vent in low.vent..high.vent + strides[0] by strides[0] {
+    for purge in low.purge..high.purge + strides[1] by strides[1] {
+      for equalize in low.equalize..high.equalize + strides[2] by strides[2] {
+        batch.push(@range.nearest(vent, purge, equalize))
+        if batch.size == batch_size { @try_all(replace(edit batch, []), score) }
+      }
+    }
+  }
+
+  @try_all(batch, score)
+}
+
+// Moves to the best timing nearby until none is better. It changes several steps at once, because
+// a longer vent often pays only with a shorter purge.
+fn Search.climb(edit self, strides: Strides, score: pure fn(Timing) -> Score) {
+  loop {
+    from = @best
+    var nearby = List<Timing>()
+    for vent in -1..=1 {
+      for purge in -1..=1 {
+        for equalize in -1..=1 {
+          nearby.push(
+            @range.nearest(
+              from.vent + vent * strides[0],
+              from.purge + purge * strides[1],
+              from.equalize + equalize * strides[2],
+            )
+          )
+        }
+      }
+    }
+
+    @try_all(nearby, score)
+    if @best == from { return }
+  }
+}
+
+// The coarse grid has up to six values for each step.
+const grid_gaps = 5
+
+// Tries `first`, or the nearest timing in the range. Then it tries every timing if `is_exhaustive`,
+// and otherwise a coarse grid, from whose best it climbs in ever finer strides.
+pub fn run(
+  range: Range,
+  first: Timing,
+  is_exhaustive: Bool,
+  score: pure fn(Timing) -> Score,
+) -> Search {
+  claim result.range == range
+
+  start = range.nearest(first.vent, first.purge, first.equalize)
+  best_score = score(start)
+  var search = Search { range, tried: Map.of_pairs([(start, best_score)]), best: start, best_score }
+  var strides = arrays.map(Stage.all, stage => {
+    span = range.longest.ticks(stage) - range.shortest.ticks(stage)
+    if is_exhaustive { 1 } else { max(span.ceil_div(grid_gaps), 1) }
+  })
+
+  search.sweep(strides, score)
+  while strides != [1, 1, 1] {
+    strides = arrays.map(strides, stride => stride.ceil_div(2))
+    search.climb(strides, score)
+  }
+
+  search
+}
+
+// The steps that the range may have held back. A step of 0 ticks couldn't be shorter anyway.
+pub fn Search.steps_at_edge(self) -> List<Stage> {
+  Stage.all.filter(stage => {
+    ticks = @best.ticks(stage)
+    shortest = @range.shortest.ticks(stage)
+    longest = @range.longest.ticks(stage)
+    shortest < longest and ticks > 0 and (ticks == shortest or ticks == longest)
+  })
+}

@@ -1,0 +1,79 @@
+type Few = Int where 0 <= it <= 12
+
+fn range_of(low: [Few; 3], extra: [Few; 3]) -> Range {
+  shortest = Timing { vent: low[0] + 1, purge: low[1], equalize: low[2] }
+  longest = Timing {
+    vent: low[0] + 1 + extra[0],
+    purge: low[1] + extra[1],
+    equalize: low[2] + extra[2],
+  }
+
+  Range { shortest, longest }
+}
+
+// A rugged landscape, with many ties.
+fn scattered(timing: Timing, seed: u8) -> Score {
+  mixed = (timing.vent * 31 + timing.purge * 17 + timing.equalize * 7) * (Int(seed) + 1)
+  Score { flow: Flow(mixed % 23), tie_break: F64(mixed % 5) }
+}
+
+test "an exhaustive search tries each timing in the range" (
+  low: [Few; 3],
+  extra: [Few; 3],
+  seed: u8,
+) {
+  range = range_of(low, extra)
+  found =
+    run(range, Timing { vent: 500, purge: 0, equalize: 3 }, true, timing => scattered(timing, seed))
+  expect found.tried.size == (extra[0] + 1) * (extra[1] + 1) * (extra[2] + 1)
+  expect found.tried.all((timing, _) => range.has(timing))
+  expect found.tried.all(
+    (timing, _) => not scattered(timing, seed).beats(scattered(found.best, seed))
+  )
+}
+
+test "a quick search ends on a peak, and no lower than it began" (
+  low: [Few; 3],
+  extra: [Few; 3],
+  start: [Few; 3],
+  seed: u8,
+) {
+  range = range_of(low, extra)
+  first = range.nearest(start[0], start[1], start[2])
+  found = run(range, first, false, timing => scattered(timing, seed))
+  best = scattered(found.best, seed)
+  expect best.flow >= scattered(first, seed).flow
+  for at in 0..27 {
+    neighbor = range.nearest(
+      found.best.vent + at % 3 - 1,
+      found.best.purge + at / 3 % 3 - 1,
+      found.best.equalize + at / 9 - 1,
+    )
+    expect scattered(neighbor, seed).flow <= best.flow
+  }
+}
+
+test "near misses lead to the one timing in a vast range that passes" {
+  range = Range {
+    shortest: Timing { vent: 1, purge: 0, equalize: 0 },
+    longest: Timing { vent: 1_000_000_000, purge: 1_000_000_000, equalize: 1_000_000_000 },
+  }
+
+  found = run(range, range.longest, false, timing => {
+    distance =
+      (timing.vent - 777).abs() + (timing.purge - 12_345).abs() + (timing.equalize - 9).abs()
+    Score { flow: if distance == 0 { 1 } else { 0 }, tie_break: -F64(distance) }
+  })
+
+  expect found.best == Timing { vent: 777, purge: 12_345, equalize: 9 } and found.tried.size < 2000
+  expect found.steps_at_edge().is_empty()
+}
+
+test "a step that the range holds back is pointed out" {
+  range = range_of([4, 0, 2], [10, 10, 0])
+  found = run(range, range.shortest, false, timing => {
+    Score { flow: Flow(100 + timing.vent - timing.purge), tie_break: 0.0 }
+  })
+
+  expect found.steps_at_edge() == [Stage.vent]
+}
