@@ -39,5 +39,10 @@
       "shortest": {"vent": 10, "purge": 0, "equalize": 0},
       "longest": {"vent": 120, "purge": 80, "equalize": 20}
     }
+  },
+  "aging": {
+    "capacity_loss_percent_per_year": 3,
+    "rate_loss_percent_per_year": 2,
+    "years": [1, 3, 5, 10]
   }
 }

@@ -2,7 +2,7 @@
 import cli
 import io
 import system
-import ./capacity
+import ./aging
 import ./plant { Plant }
 import ./report
 import ./rig { Rig }
@@ -23,28 +23,35 @@ Command is cli.Cli
 data Outcome { text: Text, supply: Supply }
 
 fn check(plant: Plant) -> Outcome {
-  entered = supply.assess(Rig.of(plant), plant.need, plant.controller.timing)
+  rig = Rig.of(plant)
+  entered = supply.assess(rig, plant.need, plant.controller.timing)
   text = report.heading(plant)
     + report.summary("Entered timing", plant, entered)
     + report.settled_cycle(entered)
+    + report.aging_table(entered, aging.outlooks(rig, plant.aging, entered))
   Outcome { text, supply: entered }
 }
 
 fn search_timings(plant: Plant, effort: Effort) -> Outcome {
   rig = Rig.of(plant)
-  controller = plant.controller
-  entered = supply.assess(rig, plant.need, controller.timing)
-  found = search.run(controller.search, controller.timing, effort.exhaustive, timing => {
-    search.Score.of(capacity.find(rig, plant.need, timing))
+  range = plant.controller.search
+  entered = supply.assess(rig, plant.need, plant.controller.timing)
+  best = search.tune(rig, plant.need, range, plant.controller.timing, effort.exhaustive)
+
+  // Starting from today's best means that a new timing is never worse than keeping it.
+  retimed = plant.aging.years.map(years => {
+    worn = aging.aged(rig, plant.aging, years)
+    (years, search.tune(worn, plant.need, range, best.search.best, effort.exhaustive).supply)
   })
 
-  best = supply.assess(rig, plant.need, found.best)
   text = report.heading(plant)
     + report.summary("Entered timing", plant, entered)
-    + report.summary("Best timing", plant, best)
-    + report.search_notes(found)
-    + report.settled_cycle(best)
-  Outcome { text, supply: best }
+    + report.summary("Best timing", plant, best.supply)
+    + report.search_notes(best.search)
+    + report.settled_cycle(best.supply)
+    + report.aging_table(best.supply, aging.outlooks(rig, plant.aging, best.supply))
+    + report.retimed_table(retimed)
+  Outcome { text, supply: best.supply }
 }
 
 fn read_plant(file: cli.File) -> Plant { plant.parse(io.read(file.path())) }

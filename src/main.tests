@@ -94,6 +94,7 @@ test "a search mends the shortfall, and check agrees with it" with scenarios {
     ran = run_on("search", json.encode(hospital))
     expect ran.exit_code == 0 and ran.stdout.contains("Timings tried: 4\n")
     expect ran.stdout.contains("Demand: SHORTFALL") and ran.stdout.contains("Demand: met")
+    expect ran.stdout.contains("with the timing searched again")
     expect ran.stdout.contains("The purge time is at the edge of the search range")
 
     (_, some(best)) = ran.stdout.cut_text("Best timing: ") else panic("there's a best timing")

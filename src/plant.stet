@@ -40,6 +40,15 @@ type TickSeconds = F64 where 0.0001 <= it <= 3600.0, "must be from 0.0001 to 360
 
 pub data Controller { tick_seconds: TickSeconds, timing: Timing, search: Range }
 
+type Loss = F64 where 0.0 <= it < 100.0, "must be at least 0, and below 100"
+pub type Years = F64 where 0.0 <= it <= 100.0, "must be from 0 to 100"
+
+pub data Aging {
+  capacity_loss_percent_per_year: Loss,
+  rate_loss_percent_per_year: Loss,
+  years: List<Years>,  // the ages to report on, counted from when the uptake was measured
+}
+
 pub data Plant {
   need: Need,
   site: Site,
@@ -49,6 +58,7 @@ pub data Plant {
   valves: Valves,
   receiver: Receiver,
   controller: Controller,
+  aging: Aging,
 }
 
 pub Plant is Json

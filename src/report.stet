@@ -1,9 +1,10 @@
 // Words the results. Each flow that's shown as output is read from a Quote.
 import unicode
+import ./aging { Outlook }
 import ./capacity { Capacity }
 import ./gas
 import ./model { Cell }
-import ./plant { Plant }
+import ./plant { Plant, Years }
 import ./quote { Quote }
 import ./search { Search }
 import ./supply { Supply }
@@ -63,7 +64,7 @@ fn verdict(supply: Supply) -> Text {
   running = supply.running else return "SHORTFALL of {supply.shortfall} L/min, which is all of it"
   if supply.shortfall > 0 {
     "SHORTFALL of {supply.shortfall} L/min. Draw no more than {running.flow()} L/min"
-  } else if running.flow() > supply.need.l_per_min {
+  } else if supply.needs_surplus() {
     "met only by drawing {running.flow()} L/min and venting the surplus. The demand alone fails"
   } else {
     "met, with {output(running)}"
@@ -132,4 +133,50 @@ pub fn settled_cycle(supply: Supply) -> Text {
   text += "    bed A: {profile(run.state.cells[..middle])}\n"
   text += "    bed B: {profile(run.state.cells[middle..].reversed())}\n"
   text + "  The product has {(recovery * 100.0).to_fixed(0)}% of the oxygen that's fed in.\n"
+}
+
+fn output_cell(supply: Supply) -> Text {
+  flow = if supply.capacity.best is some(best) { "{best.flow()}" } else { "none" }
+  if supply.capacity.unsettled > 0 { "{flow} (some draws didn't settle)" } else { flow }
+}
+
+fn demand_cell(supply: Supply) -> Text {
+  if supply.shortfall > 0 { return "SHORT by {supply.shortfall}" }
+  if supply.needs_surplus() { "met only with a surplus" } else { "met" }
+}
+
+fn uncut_cell(outlook: Outlook) -> Text {
+  cycle = outlook.uncut else return "didn't settle"
+  verdict = if cycle.passes { "passes" } else { "FAILS" }
+  "{percent(cycle.purity)}, {rounded_down(cycle.bar_gauge)} bar, {verdict}"
+}
+
+pub fn aging_table(today: Supply, outlooks: [Outlook]) -> Text {
+  if outlooks.is_empty() { return "" }
+  var rows: List<List<Text>> = [["years", "uptake left", "most L/min", "demand"]]
+  if today.running is some(running) { rows[0].push("if {running.flow()} L/min is still drawn") }
+  for outlook in outlooks {
+    var row: List<Text> = [
+      "{outlook.years}",
+      "{(outlook.capacity_left * 100.0).to_fixed(0)}%",
+      output_cell(outlook.supply),
+      demand_cell(outlook.supply),
+    ]
+    if today.running is not none { row.push(uncut_cell(outlook)) }
+    rows.push(row)
+  }
+
+  "\nAs the granules age, at the same timing\n" + indented_table(rows, [:right, :right, :right])
+}
+
+pub fn retimed_table(ages: [(Years, Supply)]) -> Text {
+  if ages.is_empty() { return "" }
+  var rows: List<List<Text>> = [["years", "best timing", "most L/min", "demand"]]
+  for (years, supply) in ages {
+    timing = if supply.running is none { "none passes" } else { ticks(supply.capacity.timing) }
+    rows.push(["{years}", timing, output_cell(supply), demand_cell(supply)])
+  }
+
+  "\nAs the granules age, with the timing searched again\n"
+    + indented_table(rows, [:right, :left, :right])
 }

@@ -2,7 +2,9 @@
 import arrays
 import parallel
 import ./capacity { Capacity }
-import ./plant { Flow }
+import ./plant { Flow, Need }
+import ./rig { Rig }
+import ./supply { Supply }
 import ./timing { Range, Stage, Timing }
 
 pub data Score {
@@ -11,7 +13,7 @@ pub data Score {
   has_unsettled: Bool = false,
 }
 
-pub fn Score.of(found: Capacity) -> Score {
+fn Score.of(found: Capacity) -> Score {
   claim result.flow == found.flow()
 
   Score {
@@ -104,7 +106,7 @@ const grid_gaps = 5
 
 // Tries `first`, or the nearest timing in the range. Then it tries every timing if `is_exhaustive`,
 // and otherwise a coarse grid, from whose best it climbs in ever finer strides.
-pub fn run(
+fn run(
   range: Range,
   first: Timing,
   is_exhaustive: Bool,
@@ -137,4 +139,15 @@ pub fn Search.steps_at_edge(self) -> List<Stage> {
     longest = @range.longest.ticks(stage)
     shortest < longest and ticks > 0 and (ticks == shortest or ticks == longest)
   })
+}
+
+pub data Tuned { search: Search, supply: Supply }
+
+// Finds the best timing for a plant, and what it supplies there.
+pub fn tune(rig: Rig, need: Need, range: Range, first: Timing, is_exhaustive: Bool) -> Tuned {
+  claim range.has(result.supply.capacity.timing) and identical(result.supply.need, need)
+  claim result.supply.capacity.timing == result.search.best
+
+  search = run(range, first, is_exhaustive, timing => Score.of(capacity.find(rig, need, timing)))
+  Tuned { supply: supply.assess(rig, need, search.best), search }
 }

@@ -25,6 +25,10 @@ pub type Supply {
     none => @shortfall == @need.l_per_min
   }
 
+pub fn Supply.needs_surplus(self) -> Bool {
+  @running is some(running) and running.flow() > @need.l_per_min
+}
+
 pub fn assess(rig: Rig, need: Need, timing: Timing) -> Supply {
   claim identical(result.need, need) and result.capacity.timing == timing
 

@@ -17,3 +17,10 @@ Settled cycle at 414.6 L/min, with bar gauge at the end of each step
     bed A: 69 72 74 77 80 83 86 89 91 92 92 91
     bed B: 12 12 12 12 13 13 14 18 30 53 74 85
   The product has 25% of the oxygen that's fed in.
+
+As the granules age, at the same timing
+  years  uptake left  most L/min  demand          if 414.6 L/min is still drawn
+      1          97%       388.9  SHORT by 111.1  92.82%, 4.82 bar, FAILS
+      3          91%       325.5  SHORT by 174.5  92.33%, 5.13 bar, FAILS
+      5          86%       245.4  SHORT by 254.6  91.63%, 5.46 bar, FAILS
+     10          74%        none  SHORT by 500.0  88.60%, 6.31 bar, FAILS

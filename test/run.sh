@@ -20,6 +20,9 @@ expect_exit() {
 expect_exit 1 check "$example"
 diff "$here/check.out" out
 
+expect_exit 0 search "$example"
+diff "$here/search.out" out
+
 expect_exit 2 check missing.json
 grep -q 'no such file or folder' err
 

@@ -1,0 +1,59 @@
+// What a plant will deliver once its granules have aged, as they do mostly by taking up moisture.
+import ./gas
+import ./model { State }
+import ./plant { Aging, Years }
+import ./quote { Quote }
+import ./rig { Rig }
+import ./settle
+import ./supply { Supply }
+
+// Each year takes the same share of what's left.
+fn share_left(loss_percent_per_year: F64, years: Years) -> F64 {
+  (1.0 - loss_percent_per_year / 100.0).pow(years)
+}
+
+pub fn aged(rig: Rig, aging: Aging, years: Years) -> Rig {
+  Rig {
+    ..rig,
+    slope: gas.scaled(rig.slope, share_left(aging.capacity_loss_percent_per_year, years)),
+    rate: gas.scaled(rig.rate, share_left(aging.rate_loss_percent_per_year, years)),
+  }
+}
+
+// What the hospital would get if it went on drawing today's flow. This is a warning, not a quote.
+pub data Uncut { purity: F64, bar_gauge: F64, passes: Bool }
+
+pub data Outlook {
+  years: Years,
+  capacity_left: F64,
+  supply: Supply,
+  uncut: Uncut?,  // none if nothing can be drawn today, or that cycle doesn't settle
+}
+
+fn uncut(rig: Rig, today: Supply) -> Uncut? {
+  running = try today.running
+  cycle = try settle.settle(rig, running.cycle.timing, running.flow(), State.cold(rig))
+  Uncut {
+    purity: cycle.run.lowest_purity,
+    bar_gauge: cycle.run.lowest_bar - rig.air_bar,
+    passes: Quote.of(cycle, today.need, rig.air_bar) is not none,
+  }
+}
+
+fn outlook(rig: Rig, aging: Aging, today: Supply, years: Years) -> Outlook {
+  // Old granules are held to the same floor.
+  claim identical(result.supply.need, today.need)
+
+  worn = aged(rig, aging, years)
+  Outlook {
+    years,
+    capacity_left: share_left(aging.capacity_loss_percent_per_year, years),
+    supply: supply.assess(worn, today.need, today.capacity.timing),
+    uncut: uncut(worn, today),
+  }
+}
+
+// Returns an outlook for each age, at today's timing.
+pub fn outlooks(rig: Rig, aging: Aging, today: Supply) -> List<Outlook> {
+  aging.years.map(years => outlook(rig, aging, today, years))
+}

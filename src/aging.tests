@@ -1,0 +1,43 @@
+import ./samples
+
+fn outlooks_for(aging: Aging) -> (Supply, List<Outlook>) {
+  hospital = samples.coarse_hospital()
+  rig = Rig.of(hospital)
+  today = supply.assess(rig, hospital.need, hospital.controller.timing)
+  (today, outlooks(rig, aging, today))
+}
+
+expect share_left(10.0, 2.0).is_near(0.81, 1e-12)
+expect share_left(19.0, 0.5).is_near(0.9, 1e-12)
+
+test "at age 0 nothing has changed" {
+  (today, found) = outlooks_for(Aging {
+    capacity_loss_percent_per_year: 20.0,
+    rate_loss_percent_per_year: 20.0,
+    years: [0.0],
+  })
+
+  expect found[0].supply.capacity.flow() == today.capacity.flow()
+  expect found[0].supply.shortfall == today.shortfall
+}
+
+test "either kind of wear costs output, and costs purity only if the draw isn't cut" {
+  (capacity_loss_percent_per_year, rate_loss_percent_per_year) = each((4.0, 0.0), (0.0, 10.0))
+  aging = Aging { capacity_loss_percent_per_year, rate_loss_percent_per_year, years: [8.0] }
+  (today, found) = outlooks_for(aging)
+  worn = found[0].supply
+  expect 0 < worn.capacity.flow() < today.capacity.flow() and worn.shortfall > today.shortfall
+  expect worn.running is some(running) and running.cycle.run.lowest_purity >= 0.74
+  expect found[0].uncut is some(cycle) and cycle.purity < 0.74 and not cycle.passes
+}
+
+test "dead granules pass plain air, and get no quote" {
+  (_, found) = outlooks_for(Aging {
+    capacity_loss_percent_per_year: 99.999,
+    rate_loss_percent_per_year: 0.0,
+    years: [100.0],
+  })
+
+  expect found[0].supply.running is none and found[0].supply.shortfall == 500
+  expect found[0].uncut is some(cycle) and cycle.purity.is_near(0.2095, 1e-4)
+}
