@@ -60,9 +60,28 @@ data Exchange {
   uptake: PerGas = [0.0; 3],  // the moles that the granules take up, for each that ends up free
   room: F64 = 0.0,            // as in a Vessel
   moles: F64 = 0.0,
-  dilution: PerGas = [0.0; 3],  // the share of what enters that's still free at the end
-  onward: F64 = 0.0,            // what goes to the next cell, for each mole that ends up free
-  backward: F64 = 0.0,          // the same, to the previous cell
+  onward: F64 = 0.0,                  // what goes to the next cell, for each mole that ends up free
+  backward: F64 = 0.0,                // the same, to the previous cell
+  dilution: PerGas = [0.0; 3],        // the share of what enters that's still free at the end
+  usual_entering: PerGas = [0.0; 3],  // moles, averaged over recent steps
+  usual_leaving: F64 = 0.0,           // for each mole that ends up free, averaged likewise
+}
+
+// The weight of the latest step in those averages. At 1, very selective granules oscillate.
+const smoothing = 0.25
+
+// Returns the moles that the cell will keep for each that ends up free. That depends on the mixture
+// at the step's end, which is foreseen from recent flows. If that leaves the cell a little off its
+// bed's pressure, the next step's flows make it up.
+fn Exchange.likely_capacity(self, moles: PerGas) -> F64 {
+  var free = 0.0, kept = 0.0
+  for g in 0..3 {
+    likely = (moles[g] + @usual_entering[g]) / (1.0 + @uptake[g] + @usual_leaving)
+    free += likely
+    kept += likely * (1.0 + @uptake[g])
+  }
+
+  kept / free
 }
 
 // In a step, the granules go `approach` of the way to their curve. So they give up that share of
@@ -72,24 +91,19 @@ fn release(rig: Rig, approach: PerGas, edit cells: [Cell], edit work: [Exchange]
   var bed = Vessel { moles: 0.0, room: 0.0, bar: 0.0 }
   for at, edit cell in cells {
     edit exchange = work[at]
-    free_before = gas.total(cell.free)
+    bed.bar += gas.total(cell.free)
     sites = rig.free_sites(cell.free) / rig.cell_room
-    var taken_up = 0.0
     for g in 0..3 {
       exchange.uptake[g] = approach[g] * rig.slope[g] * sites
-      taken_up += exchange.uptake[g] * cell.free[g]
       released = approach[g] * cell.held[g]
       cell.held[g] -= released
       cell.free[g] += released
     }
 
-    // This uses the mixture at the step's start. If that leaves the cell a little off its bed's
-    // pressure, the next step's flows make it up.
-    exchange.room = rig.cell_room * (1.0 + taken_up / free_before)
     exchange.moles = gas.total(cell.free)
+    exchange.room = rig.cell_room * exchange.likely_capacity(cell.free)
     bed.room += exchange.room
     bed.moles += exchange.moles
-    bed.bar += free_before
   }
 
   bed.bar /= rig.cell_room * F64(cells.size)
@@ -119,7 +133,9 @@ fn HalfCycle.carry(edit self, rig: Rig, flows: Flows, edit work: [Exchange]) {
   for at, edit cell in @state.cells {
     edit exchange = work[at]
     leaving = exchange.onward + exchange.backward + if at == top { to_receiver } else { 0.0 }
+    exchange.usual_leaving += smoothing * (leaving - exchange.usual_leaving)
     for g in 0..3 {
+      exchange.usual_entering[g] += smoothing * (onward[g] - exchange.usual_entering[g])
       exchange.dilution[g] = 1.0 / (1.0 + exchange.uptake[g] + leaving)
       cell.free[g] = (cell.free[g] + onward[g]) * exchange.dilution[g]
     }
@@ -132,8 +148,9 @@ fn HalfCycle.carry(edit self, rig: Rig, flows: Flows, edit work: [Exchange]) {
   var backward = sucked_in
   for at in reverse 0..work.size {
     edit cell = @state.cells[at]
-    exchange = work[at]
+    edit exchange = work[at]
     for g in 0..3 {
+      exchange.usual_entering[g] += smoothing * backward[g]
       cell.free[g] += backward[g] * exchange.dilution[g]
       cell.held[g] += exchange.uptake[g] * cell.free[g]
     }

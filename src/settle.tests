@@ -67,3 +67,14 @@ test "a cycle too short to move a measurable amount of gas isn't called settled"
   hospital.controller.timing = Timing { vent: 1, purge: 0, equalize: 0 }
   expect settle_plant(hospital, 0.1) is none
 }
+
+test "dense granules that take up nitrogen fastest don't oscillate" {
+  var dense = samples.hospital()
+  dense.beds = plant.Beds { litres: 138.0, granules_kg: 598.0, void_fraction: 0.6, cells: 2 }
+  dense.compressor = plant.Compressor { free_air_l_per_min: 15_300.0, max_bar_gauge: 4.9 }
+  dense.granules.nitrogen.rate_per_second = 2.2
+  dense.granules.oxygen.rate_per_second = 1.0
+  dense.controller.timing = Timing { vent: 200, purge: 48, equalize: 24 }
+  cycle = settle_plant(dense, each(Flow(10), Flow(500))) else panic("it settles")
+  expect cycle.run.stage_ends.all(ends => ends.fed < Rig.of(dense).max_bar + 0.02)
+}
