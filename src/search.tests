@@ -1,3 +1,5 @@
+import ./samples
+
 type Few = Int where 0 <= it <= 12
 
 fn range_of(low: [Few; 3], extra: [Few; 3]) -> Range {
@@ -76,4 +78,18 @@ test "a step that the range holds back is pointed out" {
   })
 
   expect found.steps_at_edge() == [Stage.vent]
+}
+
+test "on a real plant, the quick search finds what the exhaustive one does" {
+  set_time_limit(120s)
+  var hospital = samples.coarse_hospital()
+  hospital.controller.tick_seconds = 2.0
+  rig = Rig.of(hospital)
+  range = range_of([9, 0, 2], [11, 7, 1])
+  quick = tune(rig, hospital.need, range, range.shortest, false)
+  exhaustive = tune(rig, hospital.need, range, range.shortest, true)
+  expect quick.search.best == exhaustive.search.best
+  expect quick.search.tried.size < exhaustive.search.tried.size
+  expect quick.supply.capacity.flow() == exhaustive.search.best_score.flow
+  expect quick.supply.capacity.flow() > 400
 }
