@@ -14,6 +14,7 @@ const litre_bars_per_mole_kelvin = 0.08314462618
 const normal_litres_per_mole = 22.41397
 const normal_air_kg_per_m3 = 1.293
 
+pub fn for_each_gas(f: fn(Int) -> F64) -> PerGas { [f(nitrogen), f(oxygen), f(argon)] }
 pub fn total(amounts: PerGas) -> F64 { amounts[0] + amounts[1] + amounts[2] }
 pub fn plus(a: PerGas, b: PerGas) -> PerGas { [a[0] + b[0], a[1] + b[1], a[2] + b[2]] }
 pub fn scaled(a: PerGas, by: F64) -> PerGas { [a[0] * by, a[1] * by, a[2] * by] }

@@ -2,7 +2,6 @@
 //
 // The cells form one chain: up the fed bed, across the link, and down the resting bed. Reversing
 // the chain makes the beds change places, so the one half cycle serves for both.
-import arrays
 import ./flows { Flows, Vessel }
 import ./gas { PerGas }
 import ./rig { Rig }
@@ -198,7 +197,7 @@ fn HalfCycle.run_stage(
   draw: F64,
   edit work: [Exchange],
 ) {
-  approach = arrays.map(rig.rate, rate => -(-rate * seconds).expm1())
+  approach = gas.for_each_gas(g => -(-rig.rate[g] * seconds).expm1())
   middle = rig.cells
   for _ in 0..steps {
     @draw(rig, draw * seconds)

@@ -1,6 +1,5 @@
 // A slow and obvious plant, to check the model against. It runs both beds through whole cycles in
 // tiny explicit steps. It shares only the curve fit with the model, and must stay that way.
-import arrays
 import ./plant { Plant }
 import ./uptake
 
@@ -21,8 +20,9 @@ pub data Reference {
   lowest_bar: F64 = 0.0,
 }
 
+fn map_three(xs: [F64; 3], f: fn(F64) -> F64) -> [F64; 3] { [f(xs[0]), f(xs[1]), f(xs[2])] }
 fn rt(plant: Plant) -> F64 { 0.0831446 * (plant.site.celsius + 273.15) }
-fn mixture(moles: [F64; 3]) -> [F64; 3] { arrays.map(moles, part => part / moles.sum()) }
+fn mixture(moles: [F64; 3]) -> [F64; 3] { map_three(moles, part => part / moles.sum()) }
 
 pub fn Reference.new(plant: Plant) -> Reference {
   granules = plant.granules
@@ -33,10 +33,10 @@ pub fn Reference.new(plant: Plant) -> Reference {
     plant,
     curves,
     beds: [empty, empty],
-    receiver: arrays.map(dry_air, y => y * moles),
+    receiver: map_three(dry_air, y => y * moles),
   }
 
-  free = arrays.map(dry_air, y => y * plant.site.air_bar * fresh.cell_litres() / rt(plant))
+  free = map_three(dry_air, y => y * plant.site.air_bar * fresh.cell_litres() / rt(plant))
   bed = Bed {
     free: List.filled(plant.beds.cells, free),
     held: List.filled(plant.beds.cells, fresh.on_curve(free)),
@@ -51,11 +51,12 @@ fn Reference.cell_litres(self) -> F64 {
 }
 
 fn Reference.on_curve(self, free: [F64; 3]) -> [F64; 3] {
-  bars = arrays.map(free, moles => moles * rt(@plant) / @cell_litres())
+  bars = map_three(free, moles => moles * rt(@plant) / @cell_litres())
   var crowding = 1.0
   for g in 0..3 { crowding += @curves[g].affinity * bars[g] }
   kg = @plant.beds.granules_kg / F64(@plant.beds.cells)
-  arrays.map([0, 1, 2], g => kg * @curves[g].slope * bars[g] / crowding)
+  loads = [@curves[0].slope * bars[0], @curves[1].slope * bars[1], @curves[2].slope * bars[2]]
+  map_three(loads, load => kg * load / crowding)
 }
 
 pub fn Reference.bed_bar(self, bed: Int) -> F64 {

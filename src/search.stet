@@ -1,5 +1,4 @@
 // Searches a range of timings for the one that gives the most output.
-import arrays
 import parallel
 import ./capacity { Capacity }
 import ./plant { Flow, Need }
@@ -53,7 +52,7 @@ fn Search.try_all(edit self, timings: [Timing], score: pure fn(Timing) -> Score)
 }
 
 // A number of ticks for each Stage.
-type Strides = [Int; 3]
+type Strides = List<Int>
 
 // Enough to keep every core busy, without listing a vast range at once.
 const batch_size = 1000
@@ -117,14 +116,14 @@ fn run(
   start = range.nearest(first.vent, first.purge, first.equalize)
   best_score = score(start)
   var search = Search { range, tried: Map.of_pairs([(start, best_score)]), best: start, best_score }
-  var strides = arrays.map(Stage.all, stage => {
+  var strides = Stage.all.map(stage => {
     span = range.longest.ticks(stage) - range.shortest.ticks(stage)
     if is_exhaustive { 1 } else { max(span.ceil_div(grid_gaps), 1) }
   })
 
   search.sweep(strides, score)
-  while strides != [1, 1, 1] {
-    strides = arrays.map(strides, stride => stride.ceil_div(2))
+  while strides.any(stride => stride > 1) {
+    strides = strides.map(stride => stride.ceil_div(2))
     search.climb(strides, score)
   }
 

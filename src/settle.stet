@@ -3,7 +3,6 @@
 // A real plant takes hours to settle, so the start of each half cycle is an educated guess, and not
 // where the last one ended. The guesses only affect the speed: what's accepted is a plain half
 // cycle that came back to its own start.
-import arrays
 import ./anderson { Accelerator }
 import ./gas { PerGas }
 import ./model { Cell, HalfCycle, State }
@@ -105,7 +104,7 @@ fn final_mixture(start: State, run: HalfCycle, product: F64) -> PerGas {
   after = gas.total(run.state.receiver)
   inflow = after - before + gas.total(run.delivered)
   renewed = -(-max(inflow, product) / after).expm1()
-  shares = arrays.map([gas.nitrogen, gas.oxygen, gas.argon], g => {
+  shares = gas.for_each_gas(g => {
     share = start.receiver[g] / before
     max(share + (run.state.receiver[g] / after - share) / renewed, 0.0)
   })
