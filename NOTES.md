@@ -17,3 +17,16 @@
 4. Every step lasts whole ticks, and bed B does just what bed A did half a cycle earlier.
 5. The model neither makes nor loses gas.
 6. The search stays within the timings that I allow, and picks the best one that it tried.
+
+## Other rules that a user would notice
+- Flows go in steps of 0.1 L/min, and the floor in steps of 0.01%. A finer demand or floor is refused.
+- A floor of 21% or less is refused, since plain air would meet it.
+- Purities, and the pressures beside them, are rounded down.
+- A smaller draw can be less pure, as argon builds up. If the demand fails but a larger draw passes,
+  there's no shortfall, and the report says to draw the larger flow and vent the surplus.
+- A draw whose cycle hasn't settled after 400 half cycles is left out, and the report says so.
+- When nothing passes, the report gives the nearest cycle's purity and pressure, but not its flow.
+- The aging table shows the purity if today's draw isn't cut, and marks it FAILS if it wouldn't pass.
+- An uptake curve that misses one of its points by over 10% gets a warning, and is still used.
+- The entered timing needn't be within the search range. The best timing always is.
+- Aging doesn't affect the exit code.
