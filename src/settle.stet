@@ -19,24 +19,66 @@ const max_half_cycles = 400
 
 // Only `settle` makes one of these.
 pub type Settled {
+  pub readonly rig: Rig,
   pub readonly timing: Timing,
   pub readonly flow: Flow,  // what the hospital tries to draw
+  pub readonly start: State,
   pub readonly run: HalfCycle,
-  pub readonly drift: F64,
 }
-  claim @drift <= 0.00001
+  claim repeats(@start, @run, 0.00001 * moles_wanted(@rig, @timing, @flow))
+  claim moles_astray(@start, @run) <= 0.00001 * moles_wanted(@rig, @timing, @flow)
+
+// No amount of gas in either bed or in the receiver moved by more than `slack` moles, and each gas
+// that was fed in came out again.
+spec fn repeats(start: State, run: HalfCycle, slack: F64) -> Bool {
+  run.state.cells.size == start.cells.size
+    and every at, cell in start.cells {
+      is_within(cell.free, run.state.cells[at].free, slack)
+        and is_within(cell.held, run.state.cells[at].held, slack)
+    }
+    and is_within(start.receiver, run.state.receiver, slack)
+    and every g in 0..3 {
+      (run.fed[g] - run.vented[g] - run.delivered[g]).abs() <= slack
+    }
+}
+
+spec fn is_within(before: PerGas, after: PerGas, slack: F64) -> Bool {
+  every g in 0..3 { (after[g] - before[g]).abs() <= slack }
+}
+
+// What the hospital tries to draw in half a cycle.
+fn moles_wanted(rig: Rig, timing: Timing, flow: Flow) -> F64 {
+  claim identical(
+    result,
+    F64(flow) / 60.0 / 22.41397 * F64(timing.vent + timing.purge + timing.equalize)
+      * rig.tick_seconds,
+  )
+
+  gas.moles_per_second(F64(flow)) * F64(timing.half_cycle()) * rig.tick_seconds
+}
 
 // Returns none if no repeating state was found.
 pub fn settle(rig: Rig, timing: Timing, flow: Flow, take start: State) -> Settled? {
-  claim if result is some(cycle) { cycle.timing == timing and cycle.flow == flow }
+  claim if result is some(cycle) {
+    identical(cycle.rig, rig) and cycle.timing == timing and cycle.flow == flow
+  }
+
+  // What's accepted is the model's own half cycle, at this draw, and never a guess.
+  claim if result is some(cycle) {
+    identical(
+      cycle.run,
+      model.run_half_cycle(rig, timing, gas.moles_per_second(F64(flow)), cycle.start),
+    )
+  }
 
   draw = gas.moles_per_second(F64(flow))
-  product = draw * F64(timing.half_cycle()) * rig.tick_seconds
+  product = moles_wanted(rig, timing, flow)
   var accelerator = Accelerator.new()
   for _ in 0..max_half_cycles {
     run = model.run_half_cycle(rig, timing, draw, start)
-    drift = moles_astray(start, run) / product
-    if drift <= tolerance { return Settled { timing, flow, run, drift } }
+    if moles_astray(start, run) <= tolerance * product {
+      return Settled { rig, timing, flow, start, run }
+    }
 
     start = next_start(rig, edit accelerator, start, run, product)
   }
@@ -46,15 +88,34 @@ pub fn settle(rig: Rig, timing: Timing, flow: Flow, take start: State) -> Settle
 
 // Adds up the moles by which the state moved, and those by which each gas failed to balance.
 fn moles_astray(start: State, run: HalfCycle) -> F64 {
-  before = bed_amounts(start)
-  var astray = 0.0
-  for at, after in bed_amounts(run.state) { astray += (after - before[at]).abs() }
-  for g in 0..3 {
-    astray += (run.state.receiver[g] - start.receiver[g]).abs()
-    astray += (run.fed[g] - run.vented[g] - run.delivered[g]).abs()
+  require run.state.cells.size == start.cells.size
+
+  // Nothing is left out of the sum.
+  claim if not result.is_nan() { repeats(start, run, result) }
+
+  kept = gas.for_each_gas(g => run.fed[g] - run.vented[g])
+  var astray = moles_apart(start.receiver, run.state.receiver) + moles_apart(run.delivered, kept)
+  for at, before in start.cells {
+    invariant if not astray.is_nan() {
+      is_within(start.receiver, run.state.receiver, astray)
+        and is_within(run.delivered, kept, astray)
+        and every i in 0..at {
+          is_within(start.cells[i].free, run.state.cells[i].free, astray)
+            and is_within(start.cells[i].held, run.state.cells[i].held, astray)
+        }
+    }
+
+    after = run.state.cells[at]
+    astray += moles_apart(before.free, after.free) + moles_apart(before.held, after.held)
   }
 
   astray
+}
+
+fn moles_apart(a: PerGas, b: PerGas) -> F64 {
+  claim if not result.is_nan() { result >= 0.0 and is_within(a, b, result) }
+
+  (b[0] - a[0]).abs() + (b[1] - a[1]).abs() + (b[2] - a[2]).abs()
 }
 
 fn bed_amounts(state: State) -> List<F64> {

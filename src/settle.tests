@@ -78,3 +78,42 @@ test "dense granules that take up nitrogen fastest don't oscillate" {
   cycle = settle_plant(dense, each(Flow(10), Flow(500))) else panic("it settles")
   expect cycle.run.stage_ends.all(ends => ends.fed < Rig.of(dense).max_bar + 0.02)
 }
+
+// Moves of a few whole moles, which floats add up exactly.
+type Move = [i8; 3]
+
+fn moved(amounts: PerGas, move: Move) -> PerGas { gas.for_each_gas(g => amounts[g] + F64(move[g])) }
+
+test "every mole that moves counts as astray, and opposite moves don't cancel" (
+  free: [Move; 4],
+  held: [Move; 4],
+  receiver: Move,
+  lost: Move,
+) {
+  plenty: PerGas = [1000.0, 2000.0, 3000.0]
+  start = State { cells: List.filled(4, Cell { free: plenty, held: plenty }), receiver: plenty }
+  cells =
+    List.filled_by(4, at => Cell { free: moved(plenty, free[at]), held: moved(plenty, held[at]) })
+  run = HalfCycle {
+    state: State { cells, receiver: moved(plenty, receiver) },
+    fed: moved([700.0, 800.0, 900.0], lost),
+    vented: [600.0, 300.0, 700.0],
+    delivered: [100.0, 500.0, 200.0],
+  }
+
+  moves = free[..] + held + [receiver, lost]
+  expect moles_astray(start, run) == F64(moves.sum(move => move.sum(moles => Int(moles).abs())))
+}
+
+test "a cycle whose beds are still moving isn't called settled" {
+  hospital = samples.coarse_hospital()
+  cycle = settle_plant(hospital, 300) else panic("it settles")
+  slack = 0.00001 * gas.total(cycle.run.delivered)
+  expect moles_astray(cycle.start, cycle.run) <= slack
+
+  // Gas that only moves along a bed leaves the receiver and each gas's balance as they were.
+  var run = copy cycle.run
+  run.state.cells[0].held[gas.nitrogen] -= 2.0 * slack
+  run.state.cells[1].held[gas.nitrogen] += 2.0 * slack
+  expect moles_astray(cycle.start, run) > slack
+}
