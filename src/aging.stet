@@ -36,7 +36,7 @@ fn uncut(rig: Rig, today: Supply) -> Uncut? {
   Uncut {
     purity: cycle.run.lowest_purity,
     bar_gauge: cycle.run.lowest_bar - rig.air_bar,
-    passes: Quote.of(cycle, today.need, rig.air_bar) is not none,
+    passes: Quote.of(cycle, today.need) is not none,
   }
 }
 

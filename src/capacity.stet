@@ -19,13 +19,13 @@ pub data Capacity {
 pub data Miss { purity: F64, bar_gauge: F64, margin: F64 }
 
 pub fn Capacity.flow(self) -> Flow {
+  claim result == (@best?.cycle.flow else 0)
+
   if @best is some(quote) { quote.flow() } else { 0 }
 }
 
 pub spec fn is_for(quote: Quote, rig: Rig, need: Need, timing: Timing) -> Bool {
-  identical(quote.need, need)
-    and identical(quote.air_bar, rig.air_bar)
-    and quote.cycle.timing == timing
+  identical(quote.need, need) and identical(quote.cycle.rig, rig) and quote.cycle.timing == timing
 }
 
 // Even with all of the oxygen that the compressor takes in, this many tenths of a litre a minute
@@ -49,10 +49,10 @@ pub fn find(rig: Rig, need: Need, timing: Timing) -> Capacity {
       continue
     }
 
-    margin = quote.margin(cycle, need, rig.air_bar)
+    margin = quote.margin(cycle, need)
     draws.record(tenths, margin)
     start = cycle.run.state
-    if Quote.of(cycle, need, rig.air_bar) is some(passed) {
+    if Quote.of(cycle, need) is some(passed) {
       if passed.flow() > capacity.flow() { capacity.best = passed }
     } else if margin > capacity.nearest_margin() {
       bar_gauge = cycle.run.lowest_bar - rig.air_bar

@@ -9,7 +9,7 @@ fn passes(plant: Plant, flow: Flow) -> Bool {
   rig = Rig.of(plant)
   cycle =
     settle.settle(rig, plant.controller.timing, flow, State.cold(rig)) else panic("it settles")
-  Quote.of(cycle, plant.need, rig.air_bar) is not none
+  Quote.of(cycle, plant.need) is not none
 }
 
 test "the capacity is at the edge, whether purity or pressure sets it" {

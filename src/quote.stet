@@ -1,36 +1,56 @@
 // The one gate that output passes before it's reported.
+import ./gas
 import ./plant { Flow, Need }
 import ./settle { Settled }
 
 // A settled cycle that's good enough for the hospital at every moment.
-pub type Quote { pub readonly cycle: Settled, pub readonly need: Need, pub readonly air_bar: F64 }
-  claim @cycle.run.lowest_purity * 100.0 >= F64(@need.purity_percent)
-  claim @cycle.run.lowest_bar >= @air_bar + @need.bar_gauge
+pub type Quote { pub readonly cycle: Settled, pub readonly need: Need }
+  claim is_good_enough(@cycle, @need)
 
-pub fn is_pure_enough(cycle: Settled, need: Need) -> Bool {
+pub spec fn is_good_enough(cycle: Settled, need: Need) -> Bool {
+  run = cycle.run
+  delivered = run.delivered[0] + run.delivered[1] + run.delivered[2]
+  run.lowest_purity * 100.0 >= F64(need.purity_percent)
+    and run.lowest_bar >= cycle.rig.air_bar + need.bar_gauge
+    and delivered >= 0.999_999_999 * settle.moles_wanted(cycle.rig, cycle.timing, cycle.flow)
+}
+
+fn is_pure_enough(cycle: Settled, need: Need) -> Bool {
   cycle.run.lowest_purity * 100.0 >= F64(need.purity_percent)
 }
 
-pub fn holds_pressure(cycle: Settled, need: Need, air_bar: F64) -> Bool {
-  cycle.run.lowest_bar >= air_bar + need.bar_gauge
+fn holds_pressure(cycle: Settled, need: Need) -> Bool {
+  cycle.run.lowest_bar >= cycle.rig.air_bar + need.bar_gauge
 }
 
-pub fn Quote.of(cycle: Settled, need: Need, air_bar: F64) -> Quote? {
-  claim (result is not none)
-    == (cycle.run.lowest_purity * 100.0 >= F64(need.purity_percent)
-      and cycle.run.lowest_bar >= air_bar + need.bar_gauge)
-  claim if result is some(quote) { identical(quote, Quote { cycle, need, air_bar }) }
+// This allows only for rounding, as the time steps' draws are added up.
+const least_share_delivered = 0.999_999_999
 
-  if not is_pure_enough(cycle, need) or not holds_pressure(cycle, need, air_bar) { return none }
-  Quote { cycle, need, air_bar }
+// The model cuts the draw when the receiver sags, and such a cycle's flow mustn't be quoted.
+fn delivers_its_flow(cycle: Settled) -> Bool {
+  wanted = settle.moles_wanted(cycle.rig, cycle.timing, cycle.flow)
+  gas.total(cycle.run.delivered) >= least_share_delivered * wanted
+}
+
+pub fn Quote.of(cycle: Settled, need: Need) -> Quote? {
+  claim (result is not none) == is_good_enough(cycle, need)
+  claim if result is some(quote) {
+    identical(quote.cycle, cycle) and identical(quote.need, need)
+  }
+
+  if is_pure_enough(cycle, need) and holds_pressure(cycle, need) and delivers_its_flow(cycle) {
+    return Quote { cycle, need }
+  }
+
+  none
 }
 
 pub fn Quote.flow(self) -> Flow { @cycle.flow }
 
 // Says how comfortably a cycle passes, or if negative how badly it fails. It only steers searches.
-pub fn margin(cycle: Settled, need: Need, air_bar: F64) -> F64 {
+pub fn margin(cycle: Settled, need: Need) -> F64 {
   purity = cycle.run.lowest_purity * 100.0 - F64(need.purity_percent)
-  pipeline_bar = air_bar + need.bar_gauge
+  pipeline_bar = cycle.rig.air_bar + need.bar_gauge
   pressure = (cycle.run.lowest_bar - pipeline_bar) / pipeline_bar * 100.0
   min(purity, pressure)
 }

@@ -49,7 +49,7 @@ fn curve_warning(name: Str, points: uptake.Points) -> Text {
 
 fn output(quote: Quote) -> Text {
   run = quote.cycle.run
-  gauge = rounded_down(run.lowest_bar - quote.air_bar)
+  gauge = rounded_down(run.lowest_bar - quote.cycle.rig.air_bar)
   "{quote.flow()} L/min at {percent(run.lowest_purity)} oxygen and {gauge} bar gauge"
 }
 
@@ -110,6 +110,7 @@ pub fn settled_cycle(supply: Supply) -> Text {
   quote = supply.running else return ""
   timing = quote.cycle.timing
   run = quote.cycle.run
+  air_bar = quote.cycle.rig.air_bar
   var rows: List<List<Text>> = [["ticks", "bed A", "bed B", "A", "B", "receiver"]]
   for slot in timing.schedule() {
     if slot.start == slot.end { continue }
@@ -119,9 +120,9 @@ pub fn settled_cycle(supply: Supply) -> Text {
       "{slot.start}-{slot.end}",
       slot.bed_a.name,
       slot.bed_b.name,
-      gauge(if is_a_fed { ends.fed } else { ends.resting }, quote.air_bar),
-      gauge(if is_a_fed { ends.resting } else { ends.fed }, quote.air_bar),
-      gauge(ends.receiver, quote.air_bar),
+      gauge(if is_a_fed { ends.fed } else { ends.resting }, air_bar),
+      gauge(if is_a_fed { ends.resting } else { ends.fed }, air_bar),
+      gauge(ends.receiver, air_bar),
     ])
   }
 

@@ -47,7 +47,7 @@ spec fn is_within(before: PerGas, after: PerGas, slack: F64) -> Bool {
 }
 
 // What the hospital tries to draw in half a cycle.
-fn moles_wanted(rig: Rig, timing: Timing, flow: Flow) -> F64 {
+pub fn moles_wanted(rig: Rig, timing: Timing, flow: Flow) -> F64 {
   claim identical(
     result,
     F64(flow) / 60.0 / 22.41397 * F64(timing.vent + timing.purge + timing.equalize)

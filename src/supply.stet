@@ -49,5 +49,5 @@ pub fn assess(rig: Rig, need: Need, timing: Timing) -> Supply {
 }
 
 fn quote_at(rig: Rig, need: Need, timing: Timing, flow: Flow) -> Quote? {
-  Quote.of(try settle.settle(rig, timing, flow, State.cold(rig)), need, rig.air_bar)
+  Quote.of(try settle.settle(rig, timing, flow, State.cold(rig)), need)
 }
