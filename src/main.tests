@@ -43,15 +43,8 @@ test "no output is quoted when the floor is out of reach" with scenarios {
 }
 
 test "no output is quoted when no cycle settles" with scenarios {
-  var hospital = samples.coarse_hospital()
-  hospital.beds.cells = 1
-  hospital.compressor.free_air_l_per_min = 1.0
-  hospital.receiver.litres = 10_000_000.0
-  hospital.controller.tick_seconds = 0.0001
-  hospital.controller.timing.vent = 1
-  hospital.controller.timing.purge = 0
   with_tool(() => {
-    ran = run_on("check", json.encode(hospital))
+    ran = run_on("check", json.encode(samples.restless_hospital()))
     expect ran.exit_code == 1
     expect ran.stdout.contains("Most output: none, since no cycle settled\n")
     expect ran.stdout.contains("Left out: 2 draws at which the cycle didn't settle\n")
@@ -112,5 +105,18 @@ test "a range that's upside down is refused" with scenarios {
         exit_code: 2,
         stderr: "oxyplant: \"controller.search\": has a step whose shortest is above its longest\n",
       }
+  })
+}
+
+test "a search says how many timings had a draw left out" with scenarios {
+  var hospital = samples.restless_hospital()
+  hospital.controller.search.shortest = Timing { vent: 1, purge: 0, equalize: 8 }
+  hospital.controller.search.longest = Timing { vent: 2, purge: 0, equalize: 8 }
+  hospital.aging.years = []
+  with_tool(() => {
+    ran = run_on("search", json.encode(hospital))
+    expect ran.exit_code == 1 and not ran.stdout.contains("L/min at")
+    expect ran.stdout.contains("  Timings tried: 2\n  Timings with a draw that didn't settle: 2\n")
+    expect not ran.stdout.contains("As the granules age")
   })
 }

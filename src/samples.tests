@@ -31,3 +31,14 @@ pub fn argon_hospital() -> Plant {
   spoiled.need.purity_percent = 90
   spoiled
 }
+
+// Its cycle is too short to move a measurable amount of gas, so no draw ever settles.
+pub fn restless_hospital() -> Plant {
+  var restless = coarse_hospital()
+  restless.beds.cells = 1
+  restless.compressor.free_air_l_per_min = 1.0
+  restless.receiver.litres = 10_000_000.0
+  restless.controller.tick_seconds = 0.0001
+  restless.controller.timing = Timing { vent: 1, purge: 0, equalize: 8 }
+  restless
+}

@@ -14,6 +14,7 @@ pub data Score {
 
 fn Score.of(found: Capacity) -> Score {
   claim result.flow == found.flow()
+  claim result.has_unsettled == (found.unsettled > 0)
 
   Score {
     flow: found.flow(),
@@ -35,6 +36,18 @@ pub type Search {
   claim @range.has(@best)
   claim @tried.get(@best) is some(score) and score.flow == @best_score.flow
   claim every _, score in @tried { score.flow <= @best_score.flow }
+  claim every timing, _ in @tried { @range.has(timing) }
+
+// Each timing that was tried is listed with its own score.
+spec fn is_scored_by(search: Search, score: pure fn(Timing) -> Score) -> Bool {
+  every timing, listed in search.tried { identical(listed, score(timing)) }
+}
+
+spec fn carries_on(search: Search, before: Search, score: pure fn(Timing) -> Score) -> Bool {
+  search.range == before.range
+    and (every timing, _ in before.tried { search.tried.has(timing) })
+    and if is_scored_by(before, score) { is_scored_by(search, score) }
+}
 
 fn Search.record(edit self, timing: Timing, score: Score) {
   require @range.has(timing), not @tried.has(timing)
@@ -47,6 +60,9 @@ fn Search.record(edit self, timing: Timing, score: Score) {
 }
 
 fn Search.try_all(edit self, timings: [Timing], score: pure fn(Timing) -> Score) {
+  claim carries_on(self, old self, score)
+  claim every timing in timings { @tried.has(timing) }
+
   untried = Set.of(timings).keys().filter(timing => not @tried.has(timing))
   for at, each_score in parallel.map(untried, score) { @record(untried[at], each_score) }
 }
@@ -58,14 +74,22 @@ type Strides = List<Int>
 const batch_size = 1000
 
 fn Search.sweep(edit self, strides: Strides, score: pure fn(Timing) -> Score) {
+  claim carries_on(self, old self, score)
+
   low = @range.shortest
   high = @range.longest
   var batch = List<Timing>()
 
   // Going a stride past the end brings in the longest timing.
   for vent in low.vent..high.vent + strides[0] by strides[0] {
+    invariant carries_on(self, old self, score)
+
     for purge in low.purge..high.purge + strides[1] by strides[1] {
+      invariant carries_on(self, old self, score)
+
       for equalize in low.equalize..high.equalize + strides[2] by strides[2] {
+        invariant carries_on(self, old self, score)
+
         batch.push(@range.nearest(vent, purge, equalize))
         if batch.size == batch_size { @try_all(replace(edit batch, []), score) }
       }
@@ -78,7 +102,11 @@ fn Search.sweep(edit self, strides: Strides, score: pure fn(Timing) -> Score) {
 // Moves to the best timing nearby until none is better. It changes several steps at once, because
 // a longer vent often pays only with a shorter purge.
 fn Search.climb(edit self, strides: Strides, score: pure fn(Timing) -> Score) {
+  claim carries_on(self, old self, score)
+
   loop {
+    invariant carries_on(self, old self, score)
+
     from = @best
     var nearby = List<Timing>()
     for vent in -1..=1 {
@@ -111,7 +139,8 @@ fn run(
   is_exhaustive: Bool,
   score: pure fn(Timing) -> Score,
 ) -> Search {
-  claim result.range == range
+  claim result.range == range and is_scored_by(result, score)
+  claim if range.has(first) { result.tried.has(first) }
 
   start = range.nearest(first.vent, first.purge, first.equalize)
   best_score = score(start)
@@ -123,6 +152,8 @@ fn run(
 
   search.sweep(strides, score)
   while strides.any(stride => stride > 1) {
+    invariant search.range == range and is_scored_by(search, score) and search.tried.has(start)
+
     strides = strides.map(stride => stride.ceil_div(2))
     search.climb(strides, score)
   }
@@ -146,6 +177,19 @@ pub data Tuned { search: Search, supply: Supply }
 pub fn tune(rig: Rig, need: Need, range: Range, first: Timing, is_exhaustive: Bool) -> Tuned {
   claim range.has(result.supply.capacity.timing) and identical(result.supply.need, need)
   claim result.supply.capacity.timing == result.search.best
+
+  // The output that's reported is the best timing's own, and is what won the search.
+  claim identical(result.supply, supply.assess(rig, need, result.search.best))
+  claim result.supply.capacity.flow() == result.search.best_score.flow
+
+  // No timing that was tried gives more, and nor does the first, if it's allowed.
+  claim every timing, _ in result.search.tried {
+    capacity.find(rig, need, timing).flow() <= result.supply.capacity.flow()
+  }
+
+  claim if range.has(first) {
+    capacity.find(rig, need, first).flow() <= result.supply.capacity.flow()
+  }
 
   search = run(range, first, is_exhaustive, timing => Score.of(capacity.find(rig, need, timing)))
   Tuned { supply: supply.assess(rig, need, search.best), search }

@@ -93,3 +93,38 @@ test "on a real plant, the quick search finds what the exhaustive one does" {
   expect quick.supply.capacity.flow() == exhaustive.search.best_score.flow
   expect quick.supply.capacity.flow() > 400
 }
+
+test "purity breaks a tie in output, and never outweighs it" {
+  range = range_of([0, 0, 0], [3, 0, 0])
+  scores = [
+    Score { flow: 99.9, tie_break: 0.99 },
+    Score { flow: 100, tie_break: 0.93 },
+    Score { flow: 100, tie_break: 0.95 },
+    Score { flow: 100, tie_break: 0.94 },
+  ]
+  first = range.nearest(each(1..5), 0, 0)
+  expect run(range, first, each(false, true), timing => scores[timing.vent - 1]).best.vent == 3
+}
+
+test "a timing's score has its output and purity, or how near it came" {
+  var hospital = samples.coarse_hospital()
+  hospital.need.purity_percent = each(plant.Percent(74), plant.Percent(80))
+  found = capacity.find(Rig.of(hospital), hospital.need, hospital.controller.timing)
+  score = Score.of(found)
+  expect not score.has_unsettled
+  if hospital.need.purity_percent == 74 {
+    expect score.flow == found.flow() and score.tie_break.is_near(0.74, 0.0001)
+  } else {
+    expect score.flow == 0 and score.tie_break.is_near(77.45 - 80.0, 0.01)
+  }
+}
+
+test "a first timing that's off the grid is kept if nothing beats it" {
+  range = range_of([0, 0, 0], [12, 12, 12])
+  first = Timing { vent: 9, purge: 8, equalize: 11 }
+  found = run(range, first, false, timing => {
+    Score { flow: if timing == first { 2 } else { 1 }, tie_break: -F64(timing.half_cycle()) }
+  })
+
+  expect found.best == first
+}

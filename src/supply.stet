@@ -31,6 +31,7 @@ pub fn Supply.needs_surplus(self) -> Bool {
 
 pub fn assess(rig: Rig, need: Need, timing: Timing) -> Supply {
   claim identical(result.need, need) and result.capacity.timing == timing
+  claim identical(result.capacity, capacity.find(rig, need, timing))
 
   // Purity is never traded: both cycles are held to the hospital's own floor, however short it is.
   claim if result.capacity.best is some(best) { capacity.is_for(best, rig, need, timing) }
