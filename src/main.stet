@@ -8,6 +8,7 @@ import ./report
 import ./rig { Rig }
 import ./search
 import ./supply { Supply }
+import ./timing { Timing }
 
 // Estimates the purity and output of a two-bed oxygen plant. Exits with 1 if there's a shortfall.
 type Command =
@@ -22,7 +23,14 @@ Command is cli.Cli
 
 data Outcome { text: Text, supply: Supply }
 
+fn supply_at(plant: Plant, timing: Timing) -> Supply {
+  supply.assess(Rig.of(plant), plant.need, timing)
+}
+
 fn check(plant: Plant) -> Outcome {
+  claim result.text.contains(report.summary("Entered timing", plant, result.supply))
+  claim identical(result.supply, supply_at(plant, plant.controller.timing))
+
   rig = Rig.of(plant)
   entered = supply.assess(rig, plant.need, plant.controller.timing)
   text = report.heading(plant)
@@ -33,6 +41,21 @@ fn check(plant: Plant) -> Outcome {
 }
 
 fn search_timings(plant: Plant, effort: Effort) -> Outcome {
+  // Every search, at every age, has the effort and the range that were asked for.
+  claim before search.tune(_, need, range, _, is_exhaustive) {
+    identical(need, plant.need)
+      and range == plant.controller.search
+      and is_exhaustive == effort.exhaustive
+  }
+
+  // The best timing that's printed gives no less than the entered one, if that's in the range.
+  claim result.text.contains(report.summary("Best timing", plant, result.supply))
+  claim plant.controller.search.has(result.supply.capacity.timing)
+  claim identical(result.supply, supply_at(plant, result.supply.capacity.timing))
+  claim if plant.controller.search.has(plant.controller.timing) {
+    supply_at(plant, plant.controller.timing).capacity.flow() <= result.supply.capacity.flow()
+  }
+
   rig = Rig.of(plant)
   range = plant.controller.search
   entered = supply.assess(rig, plant.need, plant.controller.timing)
@@ -68,6 +91,14 @@ fn complain(exit_code: u8, message: Str) -> u8 {
 }
 
 fn main() -> u8 {
+  // Once there's a report, an exit code of 0 or 1 means that it was printed, and says if it's
+  // short.
+  claim every run(_) returned outcome {
+    result == 3
+      or (io.printed() == outcome.text.bytes
+        and result == if outcome.supply.shortfall > 0 { 1 } else { 0 })
+  }
+
   command = cli.read<Command>("oxyplant") catch e { return cli.report(e) }
   outcome = run(command) catch e { return complain(2, "{e}") }
   io.write_stdout(outcome.text) catch e { return complain(3, "the report was lost: {e}") }

@@ -120,3 +120,15 @@ test "a search says how many timings had a draw left out" with scenarios {
     expect not ran.stdout.contains("As the granules age")
   })
 }
+
+test "--exhaustive tries every timing, where the quick search skips some" with scenarios {
+  var hospital = samples.coarse_hospital()
+  hospital.controller.search.shortest = Timing { vent: 51, purge: 20, equalize: 12 }
+  hospital.controller.search.longest = Timing { vent: 80, purge: 20, equalize: 12 }
+  hospital.aging.years = []
+  with_tool(() => {
+    file = json.encode(hospital)
+    expect run_on("search --exhaustive", file).stdout.contains("Timings tried: 30\n")
+    expect run_on("search", file).stdout.contains("Timings tried: 12\n")
+  })
+}

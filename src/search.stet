@@ -49,6 +49,28 @@ spec fn carries_on(search: Search, before: Search, score: pure fn(Timing) -> Sco
     and if is_scored_by(before, score) { is_scored_by(search, score) }
 }
 
+pub spec fn has_tried_all(search: Search) -> Bool {
+  every timing: Timing {
+    if search.range.has(timing) { search.tried.has(timing) }
+  }
+}
+
+// Each timing that comes before these ticks has been tried, or is waiting in the batch.
+spec fn has_swept_to(
+  search: Search,
+  batch: [Timing],
+  vent: Int,
+  purge: Int,
+  equalize: Int,
+) -> Bool {
+  every timing: Timing {
+    is_before = timing.vent < vent
+      or (timing.vent == vent and timing.purge < purge)
+      or (timing.vent == vent and timing.purge == purge and timing.equalize < equalize)
+    if is_before and search.range.has(timing) { search.tried.has(timing) or batch.has(timing) }
+  }
+}
+
 fn Search.record(edit self, timing: Timing, score: Score) {
   require @range.has(timing), not @tried.has(timing)
 
@@ -75,19 +97,24 @@ const batch_size = 1000
 
 fn Search.sweep(edit self, strides: Strides, score: pure fn(Timing) -> Score) {
   claim carries_on(self, old self, score)
+  claim if strides == [1, 1, 1] { has_tried_all(self) }
 
+  spec is_every_tick = strides == [1, 1, 1]
   low = @range.shortest
   high = @range.longest
   var batch = List<Timing>()
 
   // Going a stride past the end brings in the longest timing.
   for vent in low.vent..high.vent + strides[0] by strides[0] {
+    invariant if is_every_tick { has_swept_to(self, batch, vent, 0, 0) }
     invariant carries_on(self, old self, score)
 
     for purge in low.purge..high.purge + strides[1] by strides[1] {
+      invariant if is_every_tick { has_swept_to(self, batch, vent, purge, 0) }
       invariant carries_on(self, old self, score)
 
       for equalize in low.equalize..high.equalize + strides[2] by strides[2] {
+        invariant if is_every_tick { has_swept_to(self, batch, vent, purge, equalize) }
         invariant carries_on(self, old self, score)
 
         batch.push(@range.nearest(vent, purge, equalize))
@@ -141,6 +168,7 @@ fn run(
 ) -> Search {
   claim result.range == range and is_scored_by(result, score)
   claim if range.has(first) { result.tried.has(first) }
+  claim if is_exhaustive { has_tried_all(result) }
 
   start = range.nearest(first.vent, first.purge, first.equalize)
   best_score = score(start)
@@ -150,9 +178,11 @@ fn run(
     if is_exhaustive { 1 } else { max(span.ceil_div(grid_gaps), 1) }
   })
 
+  prove if is_exhaustive { strides == [1, 1, 1] }
   search.sweep(strides, score)
   while strides.any(stride => stride > 1) {
     invariant search.range == range and is_scored_by(search, score) and search.tried.has(start)
+    invariant if is_exhaustive { has_tried_all(search) }
 
     strides = strides.map(stride => stride.ceil_div(2))
     search.climb(strides, score)
@@ -189,6 +219,15 @@ pub fn tune(rig: Rig, need: Need, range: Range, first: Timing, is_exhaustive: Bo
 
   claim if range.has(first) {
     capacity.find(rig, need, first).flow() <= result.supply.capacity.flow()
+  }
+
+  // After an exhaustive search, no timing in the range does.
+  claim if is_exhaustive {
+    every timing: Timing {
+      if range.has(timing) {
+        capacity.find(rig, need, timing).flow() <= result.supply.capacity.flow()
+      }
+    }
   }
 
   search = run(range, first, is_exhaustive, timing => Score.of(capacity.find(rig, need, timing)))
