@@ -23,7 +23,8 @@
 - A floor of 21% or less is refused, since plain air would meet it.
 - Purities, and the pressures beside them, are rounded down.
 - A smaller draw can be less pure, as argon builds up. If the demand fails but a larger draw passes,
-  there's no shortfall, and the report says to draw the larger flow and vent the surplus.
+  there's no shortfall, and the report says to draw the larger flow and vent the surplus. The same
+  goes for a demand whose own cycle doesn't settle, but that one isn't said to fail.
 - A draw whose cycle hasn't settled after 400 half cycles is left out, and the report says so.
 - When nothing passes, the report gives the nearest cycle's purity and pressure, but not its flow.
 - The aging table shows the purity if today's draw isn't cut, and marks it FAILS if it wouldn't pass.

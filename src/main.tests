@@ -57,6 +57,19 @@ test "a demand that argon spoils isn't simply called met" with scenarios {
   with_tool(() => {
     ran = run_on("check", json.encode(hospital))
     expect ran.exit_code == 0 and ran.stdout.contains("Demand: met only by drawing 7")
+    expect ran.stdout.contains("The demand alone fails\n") and not ran.stdout.contains("Left out")
+  })
+}
+
+test "a demand whose own cycle doesn't settle is left out, and isn't said to fail" with scenarios {
+  var hospital = samples.trickle_hospital()
+  hospital.aging.years = [0.0]
+  with_tool(() => {
+    ran = run_on("check", json.encode(hospital))
+    expect ran.exit_code == 0 and not ran.stdout.contains("0.1 L/min at")
+    expect ran.stdout.contains("venting the surplus. The demand alone didn't settle\n")
+    expect ran.stdout.contains("  Left out: 1 draw at which the cycle didn't settle\n")
+    expect ran.stdout.contains("(some draws didn't settle)  met only with a surplus")
   })
 }
 

@@ -65,7 +65,8 @@ fn verdict(supply: Supply) -> Text {
   if supply.shortfall > 0 {
     "SHORTFALL of {supply.shortfall} L/min. Draw no more than {running.flow()} L/min"
   } else if supply.needs_surplus() {
-    "met only by drawing {running.flow()} L/min and venting the surplus. The demand alone fails"
+    alone = if supply.is_demand_unsettled { "didn't settle" } else { "fails" }
+    "met only by drawing {running.flow()} L/min and venting the surplus. The demand alone {alone}"
   } else {
     "met, with {output(running)}"
   }
@@ -77,8 +78,8 @@ pub fn summary(title: Str, plant: Plant, supply: Supply) -> Text {
   text += "a cycle of {seconds(plant, timing.cycle())})\n"
   text += "  Most output: {most_output(supply.capacity)}\n"
   text += "  Demand: {verdict(supply)}\n"
-  if supply.capacity.unsettled > 0 {
-    draws = supply.capacity.unsettled.with_noun("draw", "draws")
+  if supply.unsettled() > 0 {
+    draws = supply.unsettled().with_noun("draw", "draws")
     text += "  Left out: {draws} at which the cycle didn't settle\n"
   }
 
@@ -138,7 +139,7 @@ pub fn settled_cycle(supply: Supply) -> Text {
 
 fn output_cell(supply: Supply) -> Text {
   flow = if supply.capacity.best is some(best) { "{best.flow()}" } else { "none" }
-  if supply.capacity.unsettled > 0 { "{flow} (some draws didn't settle)" } else { flow }
+  if supply.unsettled() > 0 { "{flow} (some draws didn't settle)" } else { flow }
 }
 
 fn demand_cell(supply: Supply) -> Text {

@@ -42,3 +42,11 @@ pub fn restless_hospital() -> Plant {
   restless.controller.timing = Timing { vent: 1, purge: 0, equalize: 8 }
   restless
 }
+
+// A trickle from a vast receiver doesn't settle, though the larger draws do.
+pub fn trickle_hospital() -> Plant {
+  var trickle = coarse_hospital()
+  trickle.receiver.litres = 10_000_000.0
+  trickle.need = plant.Need { l_per_min: 0.1, purity_percent: 30, bar_gauge: 0.0 }
+  trickle
+}
