@@ -31,6 +31,15 @@ pub data Outlook {
 }
 
 fn uncut(rig: Rig, today: Supply) -> Uncut? {
+  // It passes only if today's draw would earn a quote, with its pressure as well as its purity.
+  claim if result is some(shown) {
+    today.running is some(running)
+      and settle.settle(rig, running.cycle.timing, running.cycle.flow, State.cold(rig))
+        is some(cycle)
+      and shown.passes == quote.is_good_enough(cycle, today.need)
+      and identical(shown.purity, cycle.run.lowest_purity)
+  }
+
   running = try today.running
   cycle = try settle.settle(rig, running.cycle.timing, running.flow(), State.cold(rig))
   Uncut {
@@ -43,6 +52,11 @@ fn uncut(rig: Rig, today: Supply) -> Uncut? {
 fn outlook(rig: Rig, aging: Aging, today: Supply, years: Years) -> Outlook {
   // Old granules are held to the same floor.
   claim identical(result.supply.need, today.need)
+  claim identical(
+    result.supply,
+    supply.assess(aged(rig, aging, years), today.need, today.capacity.timing),
+  )
+  claim identical(result.uncut, uncut(aged(rig, aging, years), today))
 
   worn = aged(rig, aging, years)
   Outlook {

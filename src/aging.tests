@@ -41,3 +41,29 @@ test "dead granules pass plain air, and get no quote" {
   expect found[0].supply.running is none and found[0].supply.shortfall == 500
   expect found[0].uncut is some(cycle) and cycle.purity.is_near(0.2095, 1e-4)
 }
+
+test "a draw that stays pure but loses the pipeline's pressure doesn't pass" {
+  var hospital = samples.coarse_hospital()
+  hospital.need.purity_percent = 60
+  rig = Rig.of(hospital)
+  today = supply.assess(rig, hospital.need, hospital.controller.timing)
+  expect uncut(rig, today) is some(cycle) and cycle.passes
+
+  weak = Rig { ..rig, compressor: 0.9 * rig.compressor }
+  expect uncut(weak, today) is some(cycle)
+    and cycle.purity > 0.6
+    and cycle.bar_gauge < 4.2
+    and not cycle.passes
+}
+
+test "each kind of wear changes its own part of the granules, and nothing else" {
+  rig = Rig.of(samples.hospital())
+  aging = Aging {
+    capacity_loss_percent_per_year: 50.0,
+    rate_loss_percent_per_year: 75.0,
+    years: [],
+  }
+
+  expect aged(rig, aging, 2.0)
+    == Rig { ..rig, slope: gas.scaled(rig.slope, 0.25), rate: gas.scaled(rig.rate, 0.0625) }
+}
