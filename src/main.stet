@@ -3,12 +3,13 @@ import cli
 import io
 import system
 import ./aging
-import ./plant { Plant }
+import ./plant { Plant, Years }
 import ./report
 import ./rig { Rig }
-import ./search
+import ./search { Tuned }
 import ./supply { Supply }
 import ./timing { Timing }
+import ./capacity
 
 // Estimates the purity and output of a two-bed oxygen plant. Exits with 1 if there's a shortfall.
 type Command =
@@ -60,12 +61,7 @@ fn search_timings(plant: Plant, effort: Effort) -> Outcome {
   range = plant.controller.search
   entered = supply.assess(rig, plant.need, plant.controller.timing)
   best = search.tune(rig, plant.need, range, plant.controller.timing, effort.exhaustive)
-
-  // Starting from today's best means that a new timing is never worse than keeping it.
-  retimed = plant.aging.years.map(years => {
-    worn = aging.aged(rig, plant.aging, years)
-    (years, search.tune(worn, plant.need, range, best.search.best, effort.exhaustive).supply)
-  })
+  retimed = plant.aging.years.map(years => (years, retime(rig, plant, effort, best, years)))
 
   text = report.heading(plant)
     + report.summary("Entered timing", plant, entered)
@@ -75,6 +71,19 @@ fn search_timings(plant: Plant, effort: Effort) -> Outcome {
     + report.aging_table(best.supply, aging.outlooks(rig, plant.aging, best.supply))
     + report.retimed_table(retimed)
   Outcome { text, supply: best.supply }
+}
+
+fn retime(rig: Rig, plant: Plant, effort: Effort, today: Tuned, years: Years) -> Tuned {
+  spec aged = aging.aged(rig, plant.aging, years)
+  claim identical(result.supply, supply.assess(aged, plant.need, result.search.best))
+
+  // A new timing is never worse than keeping today's best.
+  claim if plant.controller.search.has(today.search.best) {
+    capacity.find(aged, plant.need, today.search.best).flow() <= result.supply.capacity.flow()
+  }
+
+  worn = aging.aged(rig, plant.aging, years)
+  search.tune(worn, plant.need, plant.controller.search, today.search.best, effort.exhaustive)
 }
 
 fn read_plant(file: cli.File) -> Plant { plant.parse(io.read(file.path())) }

@@ -145,3 +145,20 @@ test "--exhaustive tries every timing, where the quick search skips some" with s
     expect run_on("search", file).stdout.contains("Timings tried: 12\n")
   })
 }
+
+test "a search on aged granules says so too, though its best timing settled" with scenarios {
+  var hospital = samples.coarse_hospital()
+  hospital.controller.tick_seconds = 0.0001
+  hospital.controller.timing = Timing { vent: 300_000, purge: 0, equalize: 0 }
+  hospital.controller.search.shortest = Timing { vent: 1, purge: 0, equalize: 0 }
+  hospital.controller.search.longest = hospital.controller.timing
+  hospital.need.purity_percent = 30
+  hospital.aging.years = [1.0]
+  with_tool(() => {
+    ran = run_on("search", json.encode(hospital))
+    (today, some(retimed)) = ran.stdout.cut_text("searched again") else panic("there's an age")
+    expect today.contains("Timings with a draw that didn't settle: 1\n")
+    expect not today.contains("Left out") and not today.contains("(some draws didn't settle)")
+    expect retimed.contains("(some draws didn't settle)")
+  })
+}

@@ -6,7 +6,7 @@ import ./gas
 import ./model { Cell }
 import ./plant { Plant, Years }
 import ./quote { Quote }
-import ./search { Search }
+import ./search { Search, Tuned }
 import ./supply { Supply }
 import ./timing { Timing }
 import ./uptake
@@ -88,7 +88,7 @@ pub fn summary(title: Str, plant: Plant, supply: Supply) -> Text {
 
 pub fn search_notes(search: Search) -> Text {
   var text = "  Timings tried: {search.tried.size}\n"
-  unsettled = search.tried.count((_, score) => score.has_unsettled)
+  unsettled = search.unsettled()
   if unsettled > 0 {
     text += "  Timings with a draw that didn't settle: {unsettled}\n"
   }
@@ -137,9 +137,9 @@ pub fn settled_cycle(supply: Supply) -> Text {
   text + "  The product has {(recovery * 100.0).to_fixed(0)}% of the oxygen that's fed in.\n"
 }
 
-fn output_cell(supply: Supply) -> Text {
+fn output_cell(supply: Supply, has_unsettled: Bool) -> Text {
   flow = if supply.capacity.best is some(best) { "{best.flow()}" } else { "none" }
-  if supply.unsettled() > 0 { "{flow} (some draws didn't settle)" } else { flow }
+  if has_unsettled { "{flow} (some draws didn't settle)" } else { flow }
 }
 
 fn demand_cell(supply: Supply) -> Text {
@@ -161,7 +161,7 @@ pub fn aging_table(today: Supply, outlooks: [Outlook]) -> Text {
     var row: List<Text> = [
       "{outlook.years}",
       "{(outlook.capacity_left * 100.0).to_fixed(0)}%",
-      output_cell(outlook.supply),
+      output_cell(outlook.supply, outlook.supply.unsettled() > 0),
       demand_cell(outlook.supply),
     ]
     if today.running is not none { row.push(uncut_cell(outlook)) }
@@ -171,12 +171,14 @@ pub fn aging_table(today: Supply, outlooks: [Outlook]) -> Text {
   "\nAs the granules age, at the same timing\n" + indented_table(rows, [:right, :right, :right])
 }
 
-pub fn retimed_table(ages: [(Years, Supply)]) -> Text {
+pub fn retimed_table(ages: [(Years, Tuned)]) -> Text {
   if ages.is_empty() { return "" }
   var rows: List<List<Text>> = [["years", "best timing", "most L/min", "demand"]]
-  for (years, supply) in ages {
+  for (years, tuned) in ages {
+    supply = tuned.supply
+    has_unsettled = supply.unsettled() > 0 or tuned.search.unsettled() > 0
     timing = if supply.running is none { "none passes" } else { ticks(supply.capacity.timing) }
-    rows.push(["{years}", timing, output_cell(supply), demand_cell(supply)])
+    rows.push(["{years}", timing, output_cell(supply, has_unsettled), demand_cell(supply)])
   }
 
   "\nAs the granules age, with the timing searched again\n"

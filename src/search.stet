@@ -191,6 +191,9 @@ fn run(
   search
 }
 
+// Counts the timings at which a draw was left out, and which may so have been scored too low.
+pub fn Search.unsettled(self) -> Int { @tried.count((_, score) => score.has_unsettled) }
+
 // The steps that the range may have held back. A step of 0 ticks couldn't be shorter anyway.
 pub fn Search.steps_at_edge(self) -> List<Stage> {
   Stage.all.filter(stage => {
