@@ -92,6 +92,13 @@ test "a bad file exits with 2, and prints no report" with scenarios {
   })
 }
 
+test "a bad command exits with 2, and prints no report" with scenarios {
+  with_tool(() => {
+    ran = run_on(each("check --exhaustive", "serch", "search --quick"), samples.hospital_file)
+    expect ran.exit_code == 2 and ran.stdout == "" and ran.stderr != ""
+  })
+}
+
 test "a search mends the shortfall, and check agrees with it" with scenarios {
   var hospital = samples.coarse_hospital()
   hospital.controller.search.shortest = Timing { vent: 62, purge: 20, equalize: 12 }

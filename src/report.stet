@@ -60,7 +60,15 @@ fn most_output(capacity: Capacity) -> Text {
   "none. The nearest cycle had {percent(miss.purity)} oxygen and {gauge} bar gauge"
 }
 
+// A cycle passed at just the flow that the hospital asked for.
+spec fn is_met_as_asked(supply: Supply) -> Bool {
+  supply.running is some(running) and running.cycle.flow == supply.need.l_per_min
+}
+
 fn verdict(supply: Supply) -> Text {
+  claim result.starts_with("met, ") == is_met_as_asked(supply)
+  claim if supply.shortfall > 0 { result.starts_with("SHORTFALL of {supply.shortfall} L/min") }
+
   running = supply.running else return "SHORTFALL of {supply.shortfall} L/min, which is all of it"
   if supply.shortfall > 0 {
     "SHORTFALL of {supply.shortfall} L/min. Draw no more than {running.flow()} L/min"
@@ -143,11 +151,16 @@ fn output_cell(supply: Supply, has_unsettled: Bool) -> Text {
 }
 
 fn demand_cell(supply: Supply) -> Text {
+  claim (result == "met") == is_met_as_asked(supply)
+  claim if supply.shortfall > 0 { result == "SHORT by {supply.shortfall}" }
+
   if supply.shortfall > 0 { return "SHORT by {supply.shortfall}" }
   if supply.needs_surplus() { "met only with a surplus" } else { "met" }
 }
 
 fn uncut_cell(outlook: Outlook) -> Text {
+  claim result.ends_with("passes") == (outlook.uncut is some(cycle) and cycle.passes)
+
   cycle = outlook.uncut else return "didn't settle"
   verdict = if cycle.passes { "passes" } else { "FAILS" }
   "{percent(cycle.purity)}, {rounded_down(cycle.bar_gauge)} bar, {verdict}"

@@ -26,6 +26,10 @@ pub type Supply {
     some(running) => running.cycle.flow + @shortfall >= @need.l_per_min
     none => @shortfall == @need.l_per_min
   }
+  // The hospital is never told to draw more than the most that passed.
+  claim if @running is some(running) {
+    @capacity.best is some(best) and running.cycle.flow <= best.cycle.flow
+  }
 
 pub fn Supply.needs_surplus(self) -> Bool {
   @running is some(running) and running.flow() > @need.l_per_min

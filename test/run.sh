@@ -26,5 +26,13 @@ diff "$here/search.out" out
 expect_exit 2 check missing.json
 grep -q 'no such file or folder' err
 
+# A report that's lost mustn't pass for a verdict.
+if [ -c /dev/full ]; then
+  code=0
+  "$PROGRAM" check "$example" > /dev/full 2> err || code=$?
+  [ "$code" = 3 ]
+  grep -q 'the report was lost' err
+fi
+
 expect_exit 0 --help
 grep -q usage out

@@ -1,0 +1,70 @@
+import ./aging { Uncut }
+import ./rig { Rig }
+import ./samples
+
+fn supply_of(plant: Plant) -> Supply {
+  supply.assess(Rig.of(plant), plant.need, plant.controller.timing)
+}
+
+fn with_demand(take plant: Plant, demand: plant.Flow) -> Supply {
+  plant.need.l_per_min = demand
+  supply_of(plant)
+}
+
+test percent {
+  0.929_999 => "92.99%"
+  0.930_001 => "93.00%"
+  1.0       => "100.00%"
+}
+
+test rounded_down {
+  4.199_9 => "4.19"
+  4.200_1 => "4.20"
+  -0.001  => "-0.01"
+}
+
+test "the aging tables call a demand plainly met only if it passes by itself" {
+  expect demand_cell(with_demand(samples.argon_hospital(), 10)) == "met only with a surplus"
+  expect demand_cell(with_demand(samples.coarse_hospital(), 406.0)) == "met"
+  expect demand_cell(with_demand(samples.coarse_hospital(), 406.1)) == "met"
+  expect demand_cell(with_demand(samples.coarse_hospital(), 406.2)) == "SHORT by 0.1"
+}
+
+test "the smallest shortfall is reported" {
+  expect verdict(with_demand(samples.coarse_hospital(), 406.2))
+    == "SHORTFALL of 0.1 L/min. Draw no more than 406.1 L/min"
+}
+
+test "an uncut draw is marked by whether it passes, and has no figures if it didn't settle" {
+  (uncut, cell) = each(
+    (some(Uncut { purity: 0.93999, bar_gauge: 4.209, passes: true }), "93.99%, 4.20 bar, passes"),
+    (some(Uncut { purity: 0.93999, bar_gauge: 4.199, passes: false }), "93.99%, 4.19 bar, FAILS"),
+    (none, "didn't settle"),
+  )
+  supply = supply_of(samples.coarse_hospital())
+  expect uncut_cell(Outlook { years: 1.0, capacity_left: 0.9, supply, uncut }) == cell
+}
+
+test "the schedule leaves out a step of no ticks" {
+  var hospital = samples.coarse_hospital()
+  hospital.controller.timing = Timing { vent: 70, purge: 0, equalize: 12 }
+  hospital.need.purity_percent = 50
+  rows =
+    settled_cycle(supply_of(hospital)).lines()[3..8].map(row => row.words().list()[..3].join(" "))
+  expect rows == [
+    "0-70 feed vent",
+    "70-82 equalize equalize",
+    "82-152 vent feed",
+    "152-164 equalize equalize",
+    "Oxygen % in",
+  ]
+}
+
+test "no timing or flow is offered for an age at which nothing passes" {
+  var hospital = samples.coarse_hospital()
+  hospital.need.purity_percent = 93
+  only = hospital.controller.timing
+  range = timing.Range { shortest: only, longest: only }
+  tuned = search.tune(Rig.of(hospital), hospital.need, range, only, false)
+  expect retimed_table([(5.0, tuned)]).ends_with("5  none passes        none  SHORT by 500.0\n")
+}
