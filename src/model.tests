@@ -117,3 +117,23 @@ test "a start from cold follows the reference plant, in both beds" {
     }
   }
 }
+
+test "the model feeds and equalizes for just the ticks that were asked for" (
+  vent: timing.Ticks,
+  purge: timing.Ticks,
+  equalize: timing.Ticks,
+) {
+  // The compressor never unloads and the receiver never sags, so each of them is a clock.
+  var hospital = samples.coarse_hospital()
+  hospital.beds.cells = 1
+  hospital.need.bar_gauge = 0.0
+  rig = Rig { ..Rig.of(hospital), compressor: 1.0, max_bar: 1e30 }
+  timing = Timing { vent, purge: max(purge, 1 - vent), equalize }
+  var full = State.cold(rig)
+  full.receiver = gas.scaled(full.receiver, 5.0)
+  run = run_half_cycle(rig, timing, 1e-12, full)
+  fed_ticks = gas.total(run.fed) / 0.5
+  all_ticks = gas.total(run.delivered) / 1e-12 / 0.5
+  expect fed_ticks.is_near(F64(vent + timing.purge), 0.01)
+  expect all_ticks.is_near(F64(vent + timing.purge + equalize), 0.01)
+}

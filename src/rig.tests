@@ -20,3 +20,19 @@ test "a compressor in the hills takes in less air" {
   expect Rig.of(hospital).compressor.is_near(3.928, 0.001)
   expect Rig.of(hospital).pipeline_bar.is_near(4.86, 1e-9)
 }
+
+// Worked by hand, at 258.15 K, where a litre holds 0.046590 moles for each bar.
+test "the rig takes each number from its own field" {
+  hill = samples.hill_hospital()
+  rig = Rig.of(hill)
+  expect rig.cell_room.is_near(1.3977, 0.0001) and rig.receiver_room.is_near(6.9885, 0.0001)
+  expect rig.compressor.is_near(3.5874, 0.0001)
+  expect rig.air_bar == 0.66 and rig.max_bar.is_near(4.66, 1e-9) and rig.tick_seconds == 0.4
+  expect rig.rate == [0.7, 1.5, 0.1]
+  valves = [rig.product_valve, rig.purge_valve, rig.equalize_valve, rig.vent_valve]
+  for at, kv in [3.0, 1.2, 4.0, 25.0] {
+    expect (
+      valves[at].conductance(5.0, 4.0) / Valve.of_kv(kv, 258.15).conductance(5.0, 4.0)
+    ).is_near(1.0, 1e-9)
+  }
+}

@@ -50,3 +50,22 @@ pub fn trickle_hospital() -> Plant {
   trickle.need = plant.Need { l_per_min: 0.1, purity_percent: 30, bar_gauge: 0.0 }
   trickle
 }
+
+// A small plant in the cold hills. It shares no hardware number with the example, and its gases
+// share none with each other, so a field that's ignored or mixed up shows.
+pub fn hill_hospital() -> Plant {
+  var hill = hospital()
+  hill.need = plant.Need { l_per_min: 100, purity_percent: 50, bar_gauge: 2.0 }
+  hill.site = plant.Site { air_bar: 0.66, celsius: -15.0 }
+  hill.beds = plant.Beds { litres: 200.0, granules_kg: 110.0, void_fraction: 0.45, cells: 3 }
+  hill.granules.nitrogen.rate_per_second = 0.7
+  hill.granules.oxygen.rate_per_second = 1.5
+  hill.granules.argon.rate_per_second = 0.1
+  for edit point in hill.granules.argon.uptake { point.mol_per_kg *= 0.7 }
+  hill.compressor = plant.Compressor { free_air_l_per_min: 7000.0, max_bar_gauge: 4.0 }
+  hill.valves = plant.Valves { product_kv: 3.0, purge_kv: 1.2, equalize_kv: 4.0, vent_kv: 25.0 }
+  hill.receiver.litres = 150.0
+  hill.controller.tick_seconds = 0.4
+  hill.controller.timing = Timing { vent: 55, purge: 25, equalize: 30 }
+  hill
+}

@@ -117,3 +117,20 @@ test "a cycle whose beds are still moving isn't called settled" {
   run.state.cells[1].held[gas.nitrogen] += 2.0 * slack
   expect moles_astray(cycle.start, run) > slack
 }
+
+test "a plant that's nothing like the example ends up where the reference does" {
+  set_time_limit(120s)
+  hill = samples.hill_hospital()
+  cycle = settle_plant(hill, 100) else panic("it settles")
+  var slow = Reference(hill)
+  for _ in 0..40 { slow.run_cycle(100.0) }  // After 20 it's still gaining purity.
+  expect cycle.run.lowest_purity.is_near(slow.lowest_purity, 0.001)
+  expect cycle.run.lowest_bar.is_near(slow.lowest_bar, 0.03)
+  for g in 0..3 {
+    expect (cycle.run.state.receiver[g] / slow.receiver[g]).is_near(1.0, 0.02)
+    for at in 0..3 {
+      expect (cycle.run.state.cells[at].held[g] / slow.beds[0].held[at][g]).is_near(1.0, 0.02)
+      expect (cycle.run.state.cells[5 - at].held[g] / slow.beds[1].held[at][g]).is_near(1.0, 0.02)
+    }
+  }
+}
