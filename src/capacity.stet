@@ -43,24 +43,41 @@ pub fn find(rig: Rig, need: Need, timing: Timing) -> Capacity {
   var capacity = Capacity { timing }
   var draws = Bracket(impossible_draw(rig, need)), start = State.cold(rig)
   while draws.next() is some(tenths) {
-    cycle = settle.settle(rig, timing, Flow.units(tenths), copy start) else {
-      capacity.unsettled += 1
+    outcome = settle.settle(rig, timing, Flow.units(tenths), copy start)
+    capacity.record(outcome, need)
+    if outcome is some(cycle) {
+      draws.record(tenths, quote.margin(cycle, need))
+      start = cycle.run.state
+    } else {
       draws.record(tenths, bracket.unknown)
-      continue
-    }
-
-    margin = quote.margin(cycle, need)
-    draws.record(tenths, margin)
-    start = cycle.run.state
-    if Quote.of(cycle, need) is some(passed) {
-      if passed.flow() > capacity.flow() { capacity.best = passed }
-    } else if margin > capacity.nearest_margin() {
-      bar_gauge = cycle.run.lowest_bar - rig.air_bar
-      capacity.nearest = Miss { purity: cycle.run.lowest_purity, bar_gauge, margin }
     }
   }
 
   capacity
+}
+
+// Notes how one draw turned out. `outcome` is none if its cycle didn't settle.
+fn Capacity.record(edit self, outcome: Settled?, need: Need) {
+  // Each draw that's left out is counted, and the largest that passed is kept.
+  claim @unsettled == old @unsettled + if outcome is none { 1 } else { 0 }
+  claim if outcome is some(cycle) and quote.is_good_enough(cycle, need) {
+    @flow() == max((old self).flow(), cycle.flow)
+  } else {
+    identical(@best, old @best)
+  }
+
+  cycle = outcome else {
+    @unsettled += 1
+    return
+  }
+
+  margin = quote.margin(cycle, need)
+  if Quote.of(cycle, need) is some(passed) {
+    if passed.flow() > @flow() { @best = passed }
+  } else if margin > @nearest_margin() {
+    bar_gauge = cycle.run.lowest_bar - cycle.rig.air_bar
+    @nearest = Miss { purity: cycle.run.lowest_purity, bar_gauge, margin }
+  }
 }
 
 pub fn Capacity.nearest_margin(self) -> F64 { @nearest?.margin else bracket.unknown }

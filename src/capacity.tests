@@ -52,3 +52,62 @@ test "output is found above a range of draws that argon spoils" {
   expect not passes(hospital, 10)
   expect found.flow() > 100 and not passes(hospital, found.flow() + 2)
 }
+
+// Worked by hand: 9000 L/min at 0.99 bar and 30 °C is 7923.3 normal L/min, of which 1659.9 is
+// oxygen.
+test "the search for a draw stops only where the oxygen that's fed in runs out" {
+  var hospital = samples.hospital()
+  (floor, l_per_min) = each((plant.Percent(93), 1784.9), (plant.Percent(50), 3319.9))
+  hospital.need.purity_percent = floor
+  expect (F64(impossible_draw(Rig.of(hospital), hospital.need)) / 10.0).is_near(
+    l_per_min + 0.2,
+    0.2,
+  )
+}
+
+test "the nearest miss gives its pressure above the air's" {
+  var hospital = samples.coarse_hospital()
+  hospital.compressor.max_bar_gauge = 4.1
+  expect capacity_of(hospital).nearest is some(miss) and 4.0 < miss.bar_gauge <= 4.11
+}
+
+// Each of these multiplies one of the example's numbers by a power of the square root of 2.
+type Scale = Int where -3 <= it <= 3
+type FewCells = Int where 1 <= it <= 2
+type SomeTicks = Int where 0 <= it <= 60
+type LowFloor = Int where 25 <= it <= 60
+
+fn times(scale: Scale) -> F64 { F64(2).sqrt().powi(scale) }
+
+test "a plant that's left running at its quoted flow goes on delivering it, pure and at pressure" (
+  cells: FewCells,
+  scales: [Scale; 7],
+  ticks: [SomeTicks; 3],
+  floor: LowFloor,
+) {
+  set_time_limit(120s)
+  var varied = samples.hospital()
+  varied.beds.cells = cells
+  varied.beds.granules_kg *= times(scales[0])
+  varied.granules.nitrogen.rate_per_second *= times(scales[1])
+  varied.compressor.free_air_l_per_min *= times(scales[2])
+  varied.valves.purge_kv *= times(scales[3])
+  varied.valves.vent_kv *= times(scales[4])
+  varied.receiver.litres *= times(scales[5])
+  varied.need.bar_gauge = 2.0 * times(scales[6])
+  varied.need.purity_percent = plant.Percent(floor)
+  timing = Timing { vent: 40 + ticks[0], purge: ticks[1], equalize: ticks[2] }
+  varied.controller.timing = timing
+  best = capacity_of(varied).best else return
+
+  rig = Rig.of(varied)
+  l_per_min = F64(best.flow())
+  minutes = F64(timing.half_cycle()) * 0.5 / 60.0
+  var run = best.cycle.run
+  for _ in 0..40 {
+    run = model.run_half_cycle(rig, timing, gas.moles_per_second(l_per_min), run.state)
+    expect gas.total(run.delivered) * 22.414 / minutes >= 0.9999 * l_per_min
+    expect run.lowest_purity * 100.0 >= F64(floor) - 0.005
+    expect run.lowest_bar - 0.99 >= varied.need.bar_gauge - 0.001
+  }
+}
