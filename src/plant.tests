@@ -35,3 +35,20 @@ test "a misspelled name is refused" {
   expect complaint(`"celsius": 30`, `"celsius": 30, "celcius": 45`)
     == `"site": line 3: celcius isn't allowed here. Did you mean celsius?`
 }
+
+test "a floor is above air's purity, and no more than pure oxygen's" {
+  (floor, is_allowed) = each(("21", false), ("21.01", true), ("100", true), ("100.01", false))
+  answer = complaint(`"purity_percent": 93`, "\"purity_percent\": {floor}")
+  expect (answer == "accepted") == is_allowed
+}
+
+test "a number that would flatter the plant by being negative is refused" {
+  (section, field, value, range) = each(
+    ("need", "bar_gauge", "4.2", "must be from 0 to 100"),
+    ("valves", "purge_kv", "2", "must be from 0 to 100000"),
+    ("aging", "capacity_loss_percent_per_year", "3", "must be at least 0, and below 100"),
+    ("aging", "rate_loss_percent_per_year", "2", "must be at least 0, and below 100"),
+  )
+  expect complaint("\"{field}\": {value}", "\"{field}\": -0.01") == "\"{section}.{field}\": {range}"
+  expect complaint("[1, 3, 5, 10]", "[1, -0.01]").ends_with("must be from 0 to 100")
+}

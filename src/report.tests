@@ -11,6 +11,17 @@ fn with_demand(take plant: Plant, demand: plant.Flow) -> Supply {
   supply_of(plant)
 }
 
+fn tuned_at_own_timing(plant: Plant) -> Tuned {
+  only = plant.controller.timing
+  search.tune(
+    Rig.of(plant),
+    plant.need,
+    timing.Range { shortest: only, longest: only },
+    only,
+    false,
+  )
+}
+
 test percent {
   0.929_999 => "92.99%"
   0.930_001 => "93.00%"
@@ -63,8 +74,49 @@ test "the schedule leaves out a step of no ticks" {
 test "no timing or flow is offered for an age at which nothing passes" {
   var hospital = samples.coarse_hospital()
   hospital.need.purity_percent = 93
-  only = hospital.controller.timing
-  range = timing.Range { shortest: only, longest: only }
-  tuned = search.tune(Rig.of(hospital), hospital.need, range, only, false)
+  tuned = tuned_at_own_timing(hospital)
   expect retimed_table([(5.0, tuned)]).ends_with("5  none passes        none  SHORT by 500.0\n")
+}
+
+// One draw doesn't settle, and the demand is beyond the largest that passed.
+fn partly_settled() -> Supply {
+  var hospital = samples.trickle_hospital()
+  hospital.beds.cells = 1
+  hospital.controller.tick_seconds = 30.0
+  hospital.need.bar_gauge = 4.2
+  with_demand(hospital, 5000)
+}
+
+test "a draw that's left out is mentioned, even though another passed" {
+  supply = partly_settled()
+  expect supply.capacity.best is not none and not supply.is_demand_unsettled
+  expect summary("Entered timing", samples.hospital(), supply)
+    .ends_with("  Left out: 1 draw at which the cycle didn't settle\n")
+  outlook = Outlook { years: 1.0, capacity_left: 0.9, supply, uncut: none }
+  expect aging_table(supply, [outlook]).contains("(some draws didn't settle)")
+}
+
+test "an age's new timing is marked if only the demand's own cycle didn't settle" {
+  tuned = tuned_at_own_timing(samples.trickle_hospital())
+  expect tuned.search.unsettled() == 0
+  expect retimed_table([(5.0, tuned)]).contains("(some draws didn't settle)")
+}
+
+// The best line through (1, 1) and (2, 2.4) misses by 9.8%, and with (2, 2.5) by 12.2%.
+test "each gas's curve gets a warning once it misses a point by over 10%" {
+  (second, is_warned) = each((2.4, false), (2.5, true))
+  points: uptake.Points = [
+    uptake.Point { bar: 1.0, mol_per_kg: 1.0 },
+    uptake.Point { bar: 2.0, mol_per_kg: second },
+  ]
+  var hospital = samples.hospital()
+  name = each("nitrogen", "oxygen", "argon")
+  match name {
+    "nitrogen" => hospital.granules.nitrogen.uptake = points
+    "oxygen" => hospital.granules.oxygen.uptake = points
+    else => hospital.granules.argon.uptake = points
+  }
+
+  warning = "WARNING: the curve fitted for {name} misses one of its points by 12%."
+  expect heading(hospital).lines()[2..].join("\n") == if is_warned { warning } else { "" }
 }

@@ -128,3 +128,12 @@ test "a first timing that's off the grid is kept if nothing beats it" {
 
   expect found.best == first
 }
+
+test "a step that's held at its shortest is pointed out, unless that's no ticks" {
+  range = range_of([4, 0, 2], [10, 10, 5])
+  found = run(range, range.longest, false, timing => {
+    Score { flow: Flow(100 - timing.half_cycle()), tie_break: 0.0 }
+  })
+
+  expect found.steps_at_edge() == [Stage.vent, Stage.equalize]
+}
