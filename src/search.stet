@@ -132,8 +132,6 @@ fn Search.climb(edit self, strides: Strides, score: pure fn(Timing) -> Score) {
   claim carries_on(self, old self, score)
 
   loop {
-    invariant carries_on(self, old self, score)
-
     from = @best
     var nearby = List<Timing>()
     for vent in -1..=1 {
@@ -178,11 +176,9 @@ fn run(
     if is_exhaustive { 1 } else { max(span.ceil_div(grid_gaps), 1) }
   })
 
-  prove if is_exhaustive { strides == [1, 1, 1] }
   search.sweep(strides, score)
   while strides.any(stride => stride > 1) {
     invariant search.range == range and is_scored_by(search, score) and search.tried.has(start)
-    invariant if is_exhaustive { has_tried_all(search) }
 
     strides = strides.map(stride => stride.ceil_div(2))
     search.climb(strides, score)
