@@ -11,21 +11,25 @@
   speed each year, and the engineer enters both shares.
 
 ## Rules that must always hold
-1. No output is quoted below my purity floor, or below my pipeline's pressure.
+1. No output is quoted below my purity floor, or below my pipeline's pressure, or that its cycle
+   didn't deliver.
 2. No output is quoted from a cycle that hasn't settled.
 3. Demand that the plant can't meet is shown as a shortfall, in full.
 4. Every step lasts whole ticks, and bed B does just what bed A did half a cycle earlier.
 5. The model neither makes nor loses gas.
-6. The search stays within the timings that I allow, and picks the best one that it tried.
+6. The search stays within the timings that I allow, and picks the best one that it tried. It
+   always tries the entered timing, if I allow that.
 
 ## Other rules that a user would notice
 - Flows go in steps of 0.1 L/min, and the floor in steps of 0.01%. A finer demand or floor is refused.
 - A floor of 21% or less is refused, since plain air would meet it.
-- Purities, and the pressures beside them, are rounded down.
+- Purities, and the pressures beside them, are rounded down. The oxygen in each cell of a bed is
+  rounded to the nearest 1%.
 - A smaller draw can be less pure, as argon builds up. If the demand fails but a larger draw passes,
   there's no shortfall, and the report says to draw the larger flow and vent the surplus. The same
   goes for a demand whose own cycle doesn't settle, but that one isn't said to fail.
-- A draw whose cycle hasn't settled after 400 half cycles is left out, and the report says so.
+- A draw whose cycle hasn't settled after 400 half cycles is left out, and the report says so. For
+  a search at some age, it says so if that happened at any of the timings tried.
 - When nothing passes, the report gives the nearest cycle's purity and pressure, but not its flow.
 - The aging table shows the purity if today's draw isn't cut, and marks it FAILS if it wouldn't pass.
 - An uptake curve that misses one of its points by over 10% gets a warning, and is still used.

@@ -28,7 +28,7 @@ It tries a coarse grid and climbs from the best point, so it could miss a better
 `search --exhaustive` tries them all, at some 100 to 200 a second, and again for each age.
 
 The exit code is 0 if the demand is met today, 1 for a shortfall, 2 for a bad file or command, and 3
-if the report couldn't be written.
+if the report couldn't be written. For `search`, 0 and 1 are about the best timing.
 
 ## The plant file
 Copy [the example](examples/district-hospital.json), whose numbers are made up, and put in your own.
@@ -58,23 +58,45 @@ the hospital draws steadily. The model leaves out heat, moisture, leaks, the pre
 bed, and any air tank, so the compressor idles during equalization.
 
 ## What's proved, checked and tested
+The proofs are about the model's figures, and about runs that finish. None says that the model is
+true to a real plant, or that the program can't panic.
+
 Proved:
 - The shortfall is exactly the demand beyond the quoted output. The rest of the demand is covered by
-  a cycle that passed at the hospital's own floor and pressure.
+  a cycle that passed for that plant and timing, at the hospital's own floor and pressure.
+- The report's verdicts say plainly "met" only if a cycle passed at just the demand, and give any
+  shortfall in full. The aging table says "passes" only of a draw that could be quoted at that age.
 - In the printed schedule, steps last the whole ticks that were asked for, each bed does what the
-  other did exactly half a cycle earlier, and the beds are never fed together.
-- No timing that the search scored has more output than the one that it picks.
+  other did exactly half a cycle earlier, and the beds are never fed together. That the model runs
+  its steps for those ticks is only tested.
+- The output reported for the best timing is the one that won the search, and is what `check` finds
+  for that timing. No timing that was tried has more, and nor does the entered one if it's in the
+  range. With `--exhaustive`, no timing in the range does. A timing's output here is the largest
+  passing draw that was found for it. That there's no larger one is only tested.
+- The search at each age has the same floor, range and effort, and never does worse than keeping
+  today's best timing.
+- Once a report has been worked out, it's printed whole, and the exit code is 1 for a shortfall and
+  0 for none, or else the code is 3.
 
 Checked on every run, with proofs that a quote can't be made without the check:
-- A quoted cycle has settled: its drift, with the imbalance of each gas, is at most 0.001% of its
-  product.
+- A quoted cycle has settled. Over one of the model's own half cycles, no amount of gas in any cell
+  or in the receiver moved by more than 0.001% of the product, and each gas balanced as closely. The
+  sum of all those errors is held to the same limit, though adding them up is only tested.
 - Its lowest purity meets the floor, and its lowest pressure meets the pipeline's.
-- The chosen timing is within the search range.
+- It delivered the flow that's quoted, to within a billionth.
+- Every timing that the search scores, and so the chosen one, is within the range.
+
+A quote is for a steady draw of just that flow. A smaller one is usually purer, but not if argon
+builds up, and it's only checked if you enter it as the demand.
 
 Only tested:
-- The model, which supplies that drift, purity and pressure. It's compared with a separate, plain
-  simulation of both beds, and conserves each gas on generated plants. It hasn't been compared with a
-  real plant. On five variants of the example, time steps 20 times finer raised the output by 0.2%
-  to 1.4%.
-- That a cycle settles at all, and that the searches find the largest draw and the best timing.
-- The curve fit, aging, reading the file and wording the report.
+- The model, which supplies those amounts, purities and pressures. It's compared with a separate,
+  plain simulation of both beds, on the example and on a quite different plant. It conserves each
+  gas on generated plants, and generated plants that are left running keep to their quotes. It
+  hasn't been compared with a real plant. On five variants of the example, time steps 20 times finer
+  raised the output by 0.2% to 1.4%.
+- That a cycle settles at all, that the largest draw is found, that the quick search finds the best
+  timing, and that purity breaks a tie.
+- That the report mentions each draw that was left out because it didn't settle.
+- The curve fit, the law of aging, reading the file and the command, and the rest of the report,
+  including how its figures are rounded and laid out.
