@@ -99,4 +99,4 @@ Only tested:
   timing, and that purity breaks a tie.
 - That the report mentions each draw that was left out because it didn't settle.
 - The curve fit, the law of aging, reading the file and the command, and the rest of the report,
-  including how its figures are rounded and laid out.
+  including how its figures are rounded, and that each lands in its own row and column.

@@ -3,13 +3,13 @@ import cli
 import io
 import system
 import ./aging
+import ./capacity
 import ./plant { Plant, Years }
 import ./report
 import ./rig { Rig }
 import ./search { Tuned }
 import ./supply { Supply }
 import ./timing { Timing }
-import ./capacity
 
 // Estimates the purity and output of a two-bed oxygen plant. Exits with 1 if there's a shortfall.
 type Command =
@@ -100,8 +100,10 @@ fn complain(exit_code: u8, message: Str) -> u8 {
 }
 
 fn main() -> u8 {
-  // Once there's a report, an exit code of 0 or 1 means that it was printed, and says if it's
-  // short.
+  // A command that's understood gets a report, or exits with 2.
+  claim not cli.read returned _ or run returned _ or result == 2
+
+  // The report is printed, and the exit code says if there's a shortfall, unless the code is 3.
   claim every run(_) returned outcome {
     result == 3
       or (io.printed() == outcome.text.bytes
