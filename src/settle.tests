@@ -134,3 +134,19 @@ test "a plant that's nothing like the example ends up where the reference does" 
     }
   }
 }
+
+test "granules that take up nitrogen five times as fast as oxygen end up where the reference does" {
+  set_time_limit(120s)
+  var brisk = samples.coarse_hospital()
+  brisk.beds.void_fraction = 0.4
+  brisk.granules.nitrogen.rate_per_second = 5.0
+  brisk.granules.oxygen.rate_per_second = 1.0
+  brisk.granules.argon.rate_per_second = 1.0
+  brisk.receiver.litres = 400.0
+  brisk.need.bar_gauge = 3.0
+  cycle = settle_plant(brisk, 400) else panic("it settles")
+  var slow = Reference(brisk)
+  for _ in 0..30 { slow.run_cycle(400.0) }
+  expect cycle.run.lowest_purity.is_near(slow.lowest_purity, 0.003)
+  expect cycle.run.lowest_bar.is_near(slow.lowest_bar, 0.03)
+}
