@@ -137,3 +137,39 @@ test "the model feeds and equalizes for just the ticks that were asked for" (
   expect fed_ticks.is_near(F64(vent + timing.purge), 0.01)
   expect all_ticks.is_near(F64(vent + timing.purge + equalize), 0.01)
 }
+
+type Halvings = Int where 0 <= it <= 5
+type VoidTenths = Int where 3 <= it <= 7
+
+// From eight a second down to a quarter. Any faster, and the reference's steps would be too long.
+fn rate(halvings: Halvings) -> F64 { 8.0 / F64(2).powi(halvings) }
+
+test "whatever the granules, the model makes the oxygen that the reference plant does" (
+  rates: [Halvings; 3],
+  void_tenths: VoidTenths,
+  is_selective: Bool,
+  cells: FewCells,
+) {
+  set_time_limit(120s)
+  var varied = samples.hospital()
+  varied.beds.cells = cells
+  varied.beds.void_fraction = F64(void_tenths) / 10.0
+  varied.granules.nitrogen.rate_per_second = rate(rates[0])
+  varied.granules.oxygen.rate_per_second = rate(rates[1])
+  varied.granules.argon.rate_per_second = rate(rates[2])
+  if is_selective {
+    for edit point in varied.granules.nitrogen.uptake { point.mol_per_kg *= 1.5 }
+  }
+
+  varied.receiver.litres = 400.0
+  varied.need.bar_gauge = 0.0
+  rig = Rig.of(varied)
+  var slow = Reference(varied), state = State.cold(rig)
+  slow.run_cycle(0.0)
+  for _ in 0..2 {
+    state = run_half_cycle(rig, varied.controller.timing, 0.0, state).state
+  }
+
+  expect gas.oxygen_share(state.receiver).is_near(gas.oxygen_share(slow.receiver), 0.005)
+  expect (gas.total(state.receiver) / gas.total(slow.receiver)).is_near(1.0, 0.01)
+}
