@@ -11,18 +11,18 @@ Its figures are for planning. They don't replace the plant's oxygen analyzer.
 
     stet build
     tmp/main check examples/district-hospital.json     # the timing that's in the file
-    tmp/main search examples/district-hospital.json    # the best timing, in about 15 seconds
+    tmp/main search examples/district-hospital.json    # the best timing, in about 20 seconds
 
 The search prints this, and then the settled cycle and the tables on aging:
 
     Entered timing: vent 50, purge 40, equalize 8 (ticks of 0.5 s, a cycle of 98 s)
-      Most output: 415.3 L/min at 93.00% oxygen and 4.66 bar gauge
-      Demand: SHORTFALL of 84.7 L/min. Draw no more than 415.3 L/min
+      Most output: 416.2 L/min at 93.00% oxygen and 4.65 bar gauge
+      Demand: SHORTFALL of 83.8 L/min. Draw no more than 416.2 L/min
 
     Best timing: vent 67, purge 19, equalize 12 (ticks of 0.5 s, a cycle of 98 s)
-      Most output: 564.1 L/min at 93.00% oxygen and 6.12 bar gauge
-      Demand: met, with 500.0 L/min at 93.34% oxygen and 6.23 bar gauge
-      Timings tried: 363
+      Most output: 564.9 L/min at 93.00% oxygen and 6.12 bar gauge
+      Demand: met, with 500.0 L/min at 93.35% oxygen and 6.23 bar gauge
+      Timings tried: 370
 
 It tries a coarse grid and climbs from the best point, so it could miss a better timing elsewhere.
 `search --exhaustive` tries them all, at some 100 to 200 a second, and again for each age.

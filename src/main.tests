@@ -24,7 +24,7 @@ test "a demand that's met exits with 0" with scenarios {
     ran = run_on("check", samples.hospital_file_with(`"l_per_min": 500`, `"l_per_min": 300`))
     expect ran.exit_code == 0
     expect ran.stdout.contains(
-      "Demand: met, with 300.0 L/min at 93.64% oxygen and 4.92 bar gauge\n"
+      "Demand: met, with 300.0 L/min at 93.65% oxygen and 4.92 bar gauge\n"
     )
     expect ran.stdout.contains("Settled cycle at 300.0 L/min")
   })
@@ -36,7 +36,7 @@ test "no output is quoted when the floor is out of reach" with scenarios {
   with_tool(() => {
     ran = run_on("check", json.encode(hospital))
     expect ran.exit_code == 1
-    expect ran.stdout.contains("Most output: none. The nearest cycle had 77.45% oxygen")
+    expect ran.stdout.contains("Most output: none. The nearest cycle had 77.46% oxygen")
     expect ran.stdout.contains("Demand: SHORTFALL of 500.0 L/min, which is all of it\n")
     expect not ran.stdout.contains("L/min at")
   })

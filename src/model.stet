@@ -59,28 +59,36 @@ data Exchange {
   uptake: PerGas = [0.0; 3],  // the moles that the granules take up, for each that ends up free
   room: F64 = 0.0,            // as in a Vessel
   moles: F64 = 0.0,
-  onward: F64 = 0.0,                  // what goes to the next cell, for each mole that ends up free
-  backward: F64 = 0.0,                // the same, to the previous cell
-  dilution: PerGas = [0.0; 3],        // the share of what enters that's still free at the end
-  usual_entering: PerGas = [0.0; 3],  // moles, averaged over recent steps
-  usual_leaving: F64 = 0.0,           // for each mole that ends up free, averaged likewise
+  onward: F64 = 0.0,                 // what goes to the next cell, for each mole that ends up free
+  backward: F64 = 0.0,               // the same, to the previous cell
+  dilution: PerGas = [0.0; 3],       // the share of what enters that's still free at the end
+  last_entering: PerGas = [0.0; 3],  // moles, in the step before
+  last_leaving: F64 = 0.0,           // for each mole that ended up free, likewise
 }
 
-// The weight of the latest step in those averages. At 1, very selective granules oscillate.
-const smoothing = 0.25
-
-// Returns the moles that the cell will keep for each that ends up free. That depends on the mixture
-// at the step's end, which is foreseen from recent flows. If that leaves the cell a little off its
-// bed's pressure, the next step's flows make it up.
-fn Exchange.likely_capacity(self, moles: PerGas) -> F64 {
-  var free = 0.0, kept = 0.0
+// Sets `room` and `moles`, which give the cell's pressure as a straight line in its net inflow. The
+// line is the tangent at the last step's flows. If that leaves the cell a little off its bed's
+// pressure, the next step's flows make it up.
+//
+// The room must be what the cell keeps of a little more gas, and not of its gas on average. Where
+// one gas is taken up far more than another the average is much larger, so each step would
+// overcorrect the last, and the gas would slosh between the cells.
+fn Exchange.foresee(edit self, rig: Rig, moles: PerGas) {
+  var free = 0.0, kept = 0.0, more_free = 0.0, more_kept = 0.0
   for g in 0..3 {
-    likely = (moles[g] + @usual_entering[g]) / (1.0 + @uptake[g] + @usual_leaving)
+    dilution = 1.0 / (1.0 + @uptake[g] + @last_leaving)
+    likely = (moles[g] + @last_entering[g]) * dilution
     free += likely
     kept += likely * (1.0 + @uptake[g])
+    more_free += likely * dilution
+    more_kept += likely * dilution * (1.0 + @uptake[g])
   }
 
-  kept / free
+  // After a violent inflow the tangent is so steep that it'd pass zero bar if the inflow stopped.
+  gained = kept - gas.total(moles)
+  kept_per_free_mole = max(more_kept / more_free, 1.0 + gained / free)
+  @room = rig.cell_room * kept_per_free_mole
+  @moles = free * kept_per_free_mole - gained
 }
 
 // In a step, the granules go `approach` of the way to their curve. So they give up that share of
@@ -99,8 +107,7 @@ fn release(rig: Rig, approach: PerGas, edit cells: [Cell], edit work: [Exchange]
       cell.free[g] += released
     }
 
-    exchange.moles = gas.total(cell.free)
-    exchange.room = rig.cell_room * exchange.likely_capacity(cell.free)
+    exchange.foresee(rig, cell.free)
     bed.room += exchange.room
     bed.moles += exchange.moles
   }
@@ -132,9 +139,9 @@ fn HalfCycle.carry(edit self, rig: Rig, flows: Flows, edit work: [Exchange]) {
   for at, edit cell in @state.cells {
     edit exchange = work[at]
     leaving = exchange.onward + exchange.backward + if at == top { to_receiver } else { 0.0 }
-    exchange.usual_leaving += smoothing * (leaving - exchange.usual_leaving)
+    exchange.last_leaving = leaving
+    exchange.last_entering = onward
     for g in 0..3 {
-      exchange.usual_entering[g] += smoothing * (onward[g] - exchange.usual_entering[g])
       exchange.dilution[g] = 1.0 / (1.0 + exchange.uptake[g] + leaving)
       cell.free[g] = (cell.free[g] + onward[g]) * exchange.dilution[g]
     }
@@ -149,7 +156,7 @@ fn HalfCycle.carry(edit self, rig: Rig, flows: Flows, edit work: [Exchange]) {
     edit cell = @state.cells[at]
     edit exchange = work[at]
     for g in 0..3 {
-      exchange.usual_entering[g] += smoothing * backward[g]
+      exchange.last_entering[g] += backward[g]
       cell.free[g] += backward[g] * exchange.dilution[g]
       cell.held[g] += exchange.uptake[g] * cell.free[g]
     }

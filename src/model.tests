@@ -42,18 +42,10 @@ fn odd_rig(cells: FewCells, scales: Scales) -> Rig {
   Rig.of(odd)
 }
 
-test "no gas is made or lost, and no amount goes below zero, in any plant" (
-  cells: FewCells,
-  scales: Scales,
-  vent: ShortTicks,
-  purge: ShortTicks,
-  equalize: ShortTicks,
-) {
-  rig = odd_rig(cells, scales)
-  timing = Timing { vent, purge: max(purge, 1 - vent), equalize }
+fn expect_gas_conserved(rig: Rig, timing: Timing, draw: F64) {
   var state = State.cold(rig)
   for _ in 0..3 {
-    run = run_half_cycle(rig, timing, 0.4 * times(scales.draw), state)
+    run = run_half_cycle(rig, timing, draw, state)
     for g in 0..3 {
       before = stored(state, g) + run.fed[g]
       after = stored(run.state, g) + run.vented[g] + run.delivered[g]
@@ -64,6 +56,35 @@ test "no gas is made or lost, and no amount goes below zero, in any plant" (
 
     state = run.state
   }
+}
+
+test "no gas is made or lost, and no amount goes below zero, in any plant" (
+  cells: FewCells,
+  scales: Scales,
+  vent: ShortTicks,
+  purge: ShortTicks,
+  equalize: ShortTicks,
+) {
+  timing = Timing { vent, purge: max(purge, 1 - vent), equalize }
+  expect_gas_conserved(odd_rig(cells, scales), timing, 0.4 * times(scales.draw))
+}
+
+test "no amount goes below zero when the valves and the compressor dwarf the bed" {
+  scales = Scales {
+    bed: -3,
+    granules: -1,
+    rate: 3,
+    compressor: 2,
+    product: 0,
+    purge: 2,
+    equalize: 3,
+    vent: 2,
+    receiver: 0,
+    tick: 0,
+    draw: 0,
+  }
+
+  expect_gas_conserved(odd_rig(1, scales), Timing { vent: 0, purge: 1, equalize: 1 }, 0.4)
 }
 
 test "granules that can't tell the gases apart deliver plain air" {

@@ -36,14 +36,14 @@ test rounded_down {
 
 test "the aging tables call a demand plainly met only if it passes by itself" {
   expect demand_cell(with_demand(samples.argon_hospital(), 10)) == "met only with a surplus"
-  expect demand_cell(with_demand(samples.coarse_hospital(), 406.0)) == "met"
-  expect demand_cell(with_demand(samples.coarse_hospital(), 406.1)) == "met"
-  expect demand_cell(with_demand(samples.coarse_hospital(), 406.2)) == "SHORT by 0.1"
+  expect demand_cell(with_demand(samples.coarse_hospital(), 406.7)) == "met"
+  expect demand_cell(with_demand(samples.coarse_hospital(), 406.8)) == "met"
+  expect demand_cell(with_demand(samples.coarse_hospital(), 406.9)) == "SHORT by 0.1"
 }
 
 test "the smallest shortfall is reported" {
-  expect verdict(with_demand(samples.coarse_hospital(), 406.2))
-    == "SHORTFALL of 0.1 L/min. Draw no more than 406.1 L/min"
+  expect verdict(with_demand(samples.coarse_hospital(), 406.9))
+    == "SHORTFALL of 0.1 L/min. Draw no more than 406.8 L/min"
 }
 
 test "an uncut draw is marked by whether it passes, and has no figures if it didn't settle" {
@@ -81,8 +81,7 @@ test "no timing or flow is offered for an age at which nothing passes" {
 // One draw doesn't settle, and the demand is beyond the largest that passed.
 fn partly_settled() -> Supply {
   var hospital = samples.trickle_hospital()
-  hospital.beds.cells = 1
-  hospital.controller.tick_seconds = 30.0
+  hospital.controller.tick_seconds = 10.0
   hospital.need.bar_gauge = 4.2
   with_demand(hospital, 5000)
 }

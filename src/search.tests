@@ -115,7 +115,7 @@ test "a timing's score has its output and purity, or how near it came" {
   if hospital.need.purity_percent == 74 {
     expect score.flow == found.flow() and score.tie_break.is_near(0.74, 0.0001)
   } else {
-    expect score.flow == 0 and score.tie_break.is_near(77.45 - 80.0, 0.01)
+    expect score.flow == 0 and score.tie_break.is_near(77.46 - 80.0, 0.01)
   }
 }
 

@@ -2,25 +2,25 @@ Need: 500.0 L/min, at least 93.00% oxygen, at least 4.2 bar gauge
 These are estimates, with 12 cells to a bed. Check the real plant with an oxygen analyzer.
 
 Entered timing: vent 50, purge 40, equalize 8 (ticks of 0.5 s, a cycle of 98 s)
-  Most output: 415.3 L/min at 93.00% oxygen and 4.66 bar gauge
-  Demand: SHORTFALL of 84.7 L/min. Draw no more than 415.3 L/min
+  Most output: 416.2 L/min at 93.00% oxygen and 4.65 bar gauge
+  Demand: SHORTFALL of 83.8 L/min. Draw no more than 416.2 L/min
 
-Settled cycle at 415.3 L/min, with bar gauge at the end of each step
+Settled cycle at 416.2 L/min, with bar gauge at the end of each step
   ticks    bed A     bed B        A     B  receiver
-  0-50     feed      vent      4.49  0.00      4.68
+  0-50     feed      vent      4.48  0.00      4.67
   50-90    feed      purge     4.87  0.03      4.83
-  90-98    equalize  equalize  2.36  1.79      4.81
-  98-148   vent      feed      0.00  4.49      4.68
+  90-98    equalize  equalize  2.36  1.79      4.80
+  98-148   vent      feed      0.00  4.48      4.67
   148-188  purge     feed      0.03  4.87      4.83
-  188-196  equalize  equalize  1.79  2.36      4.81
+  188-196  equalize  equalize  1.79  2.36      4.80
   Oxygen % in each cell at tick 0, from the bottom up
     bed A: 69 71 74 77 80 83 86 89 91 92 92 91
     bed B: 12 12 12 12 13 13 14 18 30 53 74 85
   The product has 25% of the oxygen that's fed in.
 
 As the granules age, at the same timing
-  years  uptake left  most L/min  demand          if 415.3 L/min is still drawn
-      1          97%       389.6  SHORT by 110.4  92.82%, 4.81 bar, FAILS
-      3          91%       326.2  SHORT by 173.8  92.33%, 5.12 bar, FAILS
-      5          86%       246.1  SHORT by 253.9  91.63%, 5.45 bar, FAILS
-     10          74%        none  SHORT by 500.0  88.60%, 6.31 bar, FAILS
+  years  uptake left  most L/min  demand          if 416.2 L/min is still drawn
+      1          97%       390.6  SHORT by 109.4  92.82%, 4.80 bar, FAILS
+      3          91%       327.3  SHORT by 172.7  92.33%, 5.12 bar, FAILS
+      5          86%       247.2  SHORT by 252.8  91.64%, 5.44 bar, FAILS
+     10          74%        none  SHORT by 500.0  88.61%, 6.31 bar, FAILS

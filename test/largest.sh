@@ -14,7 +14,7 @@ code=0
 cat out
 [ "$code" = 1 ]
 grep -q 'Best timing: vent 80, purge 12, equalize 11' out
-grep -q 'SHORTFALL of 9998936.8 L/min. Draw no more than 1063.2 L/min' out
+grep -q 'SHORTFALL of 9998935.6 L/min. Draw no more than 1064.4 L/min' out
 
 # A cycle that lasts for decades gets no quote.
 sed "s/\"vent\": 50, \"purge\": 40, \"equalize\": 8/$most/" largest.json > longest.json
