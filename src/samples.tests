@@ -32,6 +32,23 @@ pub fn argon_hospital() -> Plant {
   spoiled
 }
 
+// Its purity falls from 91.2% at a trickle to 89.85% at 120 L/min, and then argon is flushed out,
+// so that it has a second peak of 89.98% at 280 L/min.
+pub fn two_peak_hospital() -> Plant {
+  var peaks = hospital()
+  peaks.need = plant.Need { l_per_min: 20, purity_percent: 90, bar_gauge: 2.9 }
+  peaks.site = plant.Site { air_bar: 0.89, celsius: 18.0 }
+  peaks.beds = plant.Beds { litres: 330.0, granules_kg: 230.0, void_fraction: 0.5, cells: 8 }
+  peaks.granules.nitrogen.rate_per_second = 1.6
+  peaks.granules.argon.rate_per_second = 1.2
+  for edit point in peaks.granules.nitrogen.uptake { point.mol_per_kg *= 1.5 }
+  for edit point in peaks.granules.oxygen.uptake { point.mol_per_kg *= 1.15 }
+  for edit point in peaks.granules.argon.uptake { point.mol_per_kg *= 0.57 }
+  peaks.valves = plant.Valves { product_kv: 7.0, purge_kv: 2.7, equalize_kv: 14.0, vent_kv: 125.0 }
+  peaks.controller.timing = Timing { vent: 70, purge: 27, equalize: 6 }
+  peaks
+}
+
 // Its cycle is too short to move a measurable amount of gas, so no draw ever settles.
 pub fn restless_hospital() -> Plant {
   var restless = coarse_hospital()

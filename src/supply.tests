@@ -36,3 +36,10 @@ test "with no quote, all of the demand is short" {
   supply = with_demand(hospital, 500)
   expect supply.shortfall == 500 and supply.running is none
 }
+
+test "a plant whose second peak of purity fails is still quoted for the draws below it" {
+  demand = each(Flow(20), Flow(500))
+  supply = with_demand(samples.two_peak_hospital(), demand)
+  expect 75 < supply.capacity.flow() < 85
+  expect (supply.shortfall == 0) == (demand == 20)
+}
