@@ -26,6 +26,20 @@ test "a narrow hump is found, though small and large numbers both fail" (
   expect largest == peak + reach
 }
 
+test "the smallest numbers are found to pass, whatever peaks fail above them" (
+  edge: u8,
+  misses: List<u8>,
+  headroom: u16,
+) {
+  last = Int(edge) + 1
+  (largest, _) = run(last + Int(headroom) + 1, at => {
+    if at <= last { return F64(last - at) }
+    -1.0 - if misses.is_empty() { 0.0 } else { F64(misses[at % misses.size]) }
+  })
+
+  expect largest == last
+}
+
 test "the search ends whatever the margins are" (margins: List<i8?>, ceiling: u16) {
   (_, tries) = run(Int(ceiling) + 2, at => {
     if margins.is_empty() {

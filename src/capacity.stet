@@ -40,6 +40,13 @@ pub fn find(rig: Rig, need: Need, timing: Timing) -> Capacity {
   claim result.timing == timing
   claim if result.best is some(best) { is_for(best, rig, need, timing) and best.flow() > 0 }
 
+  // No demand is left short that the plant could meet just as it's asked.
+  claim if result.flow() < need.l_per_min {
+    need.l_per_min.units >= impossible_draw(rig, need)
+      or not (settle.settle(rig, timing, need.l_per_min, State.cold(rig)) is some(cycle)
+        and quote.is_good_enough(cycle, need))
+  }
+
   var capacity = Capacity { timing }
   var draws = Bracket(impossible_draw(rig, need)), start = State.cold(rig)
   while draws.next() is some(tenths) {
