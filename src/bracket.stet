@@ -1,7 +1,8 @@
 // Chooses which whole numbers to try, to find the largest whose margin isn't negative.
 //
-// The margin is taken to have one peak. It needn't be at the low end: at a small draw argon builds
-// up in the product, so a plant can fail there and pass at a larger one.
+// It climbs one peak of the margin, which needn't be at the low end: at a small draw argon builds
+// up in the product, so a plant can fail there and pass at a larger one. The low end can be a
+// second peak, so that's tried before giving up.
 
 data Trial { at: Int, margin: F64 }
 
@@ -31,6 +32,7 @@ pub fn Bracket.next(self) -> Int? {
   tried = @trials[1..@trials.size - 1]
   best = 1 + (tried.find_max_by(trial => trial.margin) else panic("something was tried"))
   toward_peak(@trials[best - 1].at, @trials[best].at, @trials[best + 1].at)
+    else if tried[0].at > 1 { 1 } else { none }
 }
 
 fn toward_edge(passed: Trial, failed: Trial) -> Int? {

@@ -47,11 +47,35 @@ pub fn find(rig: Rig, need: Need, timing: Timing) -> Capacity {
         and quote.is_good_enough(cycle, need))
   }
 
-  var capacity = Capacity { timing }
-  var draws = Bracket(impossible_draw(rig, need)), start = State.cold(rig)
-  while draws.next() is some(tenths) {
-    outcome = settle.settle(rig, timing, Flow.units(tenths), copy start)
+  ceiling = impossible_draw(rig, need)
+  var capacity = Capacity { timing }, draws = Bracket(ceiling)
+  capacity.try_draws(rig, need, edit draws, State.cold(rig))
+
+  // The purity can have several peaks, and the demand may be on one that the search passed over.
+  demand = need.l_per_min
+  if capacity.flow() < demand and demand.units < ceiling {
+    outcome = settle.settle(rig, timing, demand, State.cold(rig))
     capacity.record(outcome, need)
+    if capacity.flow() == demand and outcome is some(cycle) {
+      draws.record(demand.units, quote.margin(cycle, need))
+      capacity.try_draws(rig, need, edit draws, cycle.run.state)
+    }
+  }
+
+  capacity
+}
+
+// Tries each draw that the bracket asks for, starting from the cycle before, which is quicker.
+fn Capacity.try_draws(edit self, rig: Rig, need: Need, edit draws: Bracket, take start: State) {
+  claim @timing == old @timing and @flow() >= (old self).flow()
+  claim identical(@best, old @best)
+    or (@best is some(best)
+      and is_for(best, rig, need, @timing)
+      and best.flow() > (old self).flow())
+
+  while draws.next() is some(tenths) {
+    outcome = settle.settle(rig, @timing, Flow.units(tenths), copy start)
+    @record(outcome, need)
     if outcome is some(cycle) {
       draws.record(tenths, quote.margin(cycle, need))
       start = cycle.run.state
@@ -59,8 +83,6 @@ pub fn find(rig: Rig, need: Need, timing: Timing) -> Capacity {
       draws.record(tenths, bracket.unknown)
     }
   }
-
-  capacity
 }
 
 // Notes how one draw turned out. `outcome` is none if its cycle didn't settle.

@@ -43,3 +43,15 @@ test "a plant whose second peak of purity fails is still quoted for the draws be
   expect 75 < supply.capacity.flow() < 85
   expect (supply.shortfall == 0) == (demand == 20)
 }
+
+test "a demand on a second peak of purity is met, though the draws just below it fail" {
+  var hospital = samples.hospital()
+  hospital.beds.cells = 8
+  hospital.valves.purge_kv = 4.0
+  hospital.granules.oxygen.rate_per_second = 0.6
+  for edit point in hospital.granules.argon.uptake { point.mol_per_kg /= 4.0 }
+  hospital.need = Need { l_per_min: 90, purity_percent: 84.15, bar_gauge: 2.0 }
+  supply = with_demand(hospital, 90)
+  expect supply.running is some(running) and running.flow() == 90
+  expect 103 < supply.capacity.flow() < 120
+}
