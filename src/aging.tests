@@ -67,3 +67,13 @@ test "each kind of wear changes its own part of the granules, and nothing else" 
   expect aged(rig, aging, 2.0)
     == Rig { ..rig, slope: gas.scaled(rig.slope, 0.25), rate: gas.scaled(rig.rate, 0.0625) }
 }
+
+test "a draw that's right at the floor doesn't fail on granules that haven't aged" {
+  var hospital = samples.coarse_hospital()
+  hospital.need = plant.Need { l_per_min: 5000, purity_percent: 72.3, bar_gauge: 4.2 }
+  rig = Rig.of(hospital)
+  today = supply.assess(rig, hospital.need, hospital.controller.timing)
+  unaged = outlook(rig, hospital.aging, today, 0.0)
+  expect unaged.supply.capacity.flow() == today.capacity.flow()
+  expect unaged.uncut is some(cycle) and cycle.passes and cycle.purity >= 0.723
+}
