@@ -58,6 +58,13 @@ fn outlook(rig: Rig, aging: Aging, today: Supply, years: Years) -> Outlook {
   )
   claim identical(result.uncut, uncut(aged(rig, aging, years), today))
 
+  // A row never quotes a draw and also says that it fails.
+  claim if today.running is some(running)
+      and result.supply.capacity.best is some(best)
+      and best.flow() == running.flow() {
+    result.uncut is some(shown) and shown.passes
+  }
+
   worn = aged(rig, aging, years)
   Outlook {
     years,
