@@ -4,7 +4,7 @@ import ./model { State }
 import ./plant { Aging, Years }
 import ./quote { Quote }
 import ./rig { Rig }
-import ./settle
+import ./settle { Settled }
 import ./supply { Supply }
 
 // Each year takes the same share of what's left.
@@ -30,18 +30,30 @@ pub data Outlook {
   uncut: Uncut?,  // none if nothing can be drawn today, or that cycle doesn't settle
 }
 
-fn uncut(rig: Rig, today: Supply) -> Uncut? {
+// Returns the cycle at today's draw on this rig, whose largest passing draw is `most`. That one
+// isn't solved again, since it's right at the floor, and from another start could land just under.
+fn same_draw(rig: Rig, today: Settled, most: Quote?) -> Settled? {
+  claim if result is some(cycle) {
+    cycle.flow == today.flow
+      and ((identical(cycle.rig, rig) and cycle.timing == today.timing)
+        or (most is some(best) and identical(cycle, best.cycle)))
+  }
+
+  if most is some(best) and best.flow() == today.flow { return best.cycle }
+  settle.settle(rig, today.timing, today.flow, State.cold(rig))
+}
+
+fn uncut(rig: Rig, today: Supply, most: Quote?) -> Uncut? {
   // It passes only if today's draw would earn a quote, with its pressure as well as its purity.
   claim if result is some(shown) {
     today.running is some(running)
-      and settle.settle(rig, running.cycle.timing, running.cycle.flow, State.cold(rig))
-        is some(cycle)
+      and same_draw(rig, running.cycle, most) is some(cycle)
       and shown.passes == quote.is_good_enough(cycle, today.need)
       and identical(shown.purity, cycle.run.lowest_purity)
   }
 
   running = try today.running
-  cycle = try settle.settle(rig, running.cycle.timing, running.flow(), State.cold(rig))
+  cycle = try same_draw(rig, running.cycle, most)
   Uncut {
     purity: cycle.run.lowest_purity,
     bar_gauge: cycle.run.lowest_bar - rig.air_bar,
@@ -56,7 +68,7 @@ fn outlook(rig: Rig, aging: Aging, today: Supply, years: Years) -> Outlook {
     result.supply,
     supply.assess(aged(rig, aging, years), today.need, today.capacity.timing),
   )
-  claim identical(result.uncut, uncut(aged(rig, aging, years), today))
+  claim identical(result.uncut, uncut(aged(rig, aging, years), today, result.supply.capacity.best))
 
   // A row never quotes a draw and also says that it fails.
   claim if today.running is some(running)
@@ -66,11 +78,12 @@ fn outlook(rig: Rig, aging: Aging, today: Supply, years: Years) -> Outlook {
   }
 
   worn = aged(rig, aging, years)
+  left = supply.assess(worn, today.need, today.capacity.timing)
   Outlook {
     years,
     capacity_left: share_left(aging.capacity_loss_percent_per_year, years),
-    supply: supply.assess(worn, today.need, today.capacity.timing),
-    uncut: uncut(worn, today),
+    uncut: uncut(worn, today, left.capacity.best),
+    supply: left,
   }
 }
 

@@ -47,10 +47,10 @@ test "a draw that stays pure but loses the pipeline's pressure doesn't pass" {
   hospital.need.purity_percent = 60
   rig = Rig.of(hospital)
   today = supply.assess(rig, hospital.need, hospital.controller.timing)
-  expect uncut(rig, today) is some(cycle) and cycle.passes
+  expect uncut(rig, today, none) is some(cycle) and cycle.passes
 
   weak = Rig { ..rig, compressor: 0.9 * rig.compressor }
-  expect uncut(weak, today) is some(cycle)
+  expect uncut(weak, today, none) is some(cycle)
     and cycle.purity > 0.6
     and cycle.bar_gauge < 4.2
     and not cycle.passes
