@@ -61,6 +61,16 @@ test "a demand that argon spoils isn't simply called met" with scenarios {
   })
 }
 
+test "a limit on the draw comes with a warning if drawing less fails the floor" with scenarios {
+  var hospital = samples.argon_hospital()
+  hospital.need.l_per_min = 900
+  with_tool(() => {
+    ran = run_on("check", json.encode(hospital))
+    expect ran.exit_code == 1 and ran.stdout.contains("Draw no more than 7")
+    expect ran.stdout.contains("  WARNING: a smaller draw can fail the floor")
+  })
+}
+
 test "a demand whose own cycle doesn't settle is left out, and isn't said to fail" with scenarios {
   var hospital = samples.trickle_hospital()
   hospital.aging.years = [0.0]
