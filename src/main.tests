@@ -1,7 +1,9 @@
 // These tests run the real main on a simulated machine.
 import json
 import server/scenarios { CommandResult, run_command, write_file }
+import ./model { State }
 import ./samples
+import ./settle
 import ./timing { Timing }
 
 fn run_on(command: Str, file: Str) -> CommandResult {
@@ -69,6 +71,37 @@ test "a limit on the draw comes with a warning if drawing less fails the floor" 
     expect ran.exit_code == 1 and ran.stdout.contains("Draw no more than 7")
     expect ran.stdout.contains("  WARNING: a smaller draw can fail the floor")
   })
+}
+
+type ArgonDivisor = Int where 1 <= it <= 5
+type HighFloor = Int where 84 <= it <= 91
+type Share = Int where 1 <= it <= 99
+
+test "a hospital that draws less than it was quoted gets pure oxygen, or was warned" (
+  divisor: ArgonDivisor,
+  floor: HighFloor,
+  is_short: Bool,
+  percent_drawn: Share,
+) {
+  set_time_limit(120s)
+  var varied = samples.argon_hospital()
+  varied.beds.cells = 10
+  varied.granules.argon = samples.hospital().granules.argon
+  for edit point in varied.granules.argon.uptake { point.mol_per_kg /= F64(divisor) }
+  varied.need.purity_percent = plant.Percent(floor)
+  varied.need.l_per_min = if is_short { 2000 } else { 400 }
+  varied.aging.years = []
+  outcome = check(varied)
+  quoted = outcome.supply.running else return
+
+  rig = Rig.of(varied)
+  drawn = plant.Flow.units(quoted.flow().units * percent_drawn / 100 + 1)
+  cycle =
+    settle.settle(rig, varied.controller.timing, drawn, State.cold(rig)) else panic("it settles")
+
+  // Not every draw can be tried, and between two that were the purity may dip a little.
+  expect cycle.run.lowest_purity * 100.0 >= F64(floor) - 0.05
+    or outcome.text.contains("WARNING: a smaller draw")
 }
 
 test "a demand whose own cycle doesn't settle is left out, and isn't said to fail" with scenarios {
