@@ -87,7 +87,8 @@ Checked on every run, with proofs that a quote can't be made without the check:
 - Every timing that the search scores, and so the chosen one, is within the range.
 
 A quote is for a steady draw of just that flow. A smaller one is usually purer, but not if argon
-builds up, and it's only checked if you enter it as the demand.
+builds up. So the report tries 0.1 L/min and each tenth of the flow that it advises, and warns if one
+fails the floor. It doesn't try the draws between those, or any on aged granules.
 
 Only tested:
 - The model, which supplies those amounts, purities and pressures. It's compared with a separate,
@@ -97,6 +98,7 @@ Only tested:
   raised the output by 0.2% to 1.4%.
 - That a cycle settles at all, that the largest draw is found, that the quick search finds the best
   timing, and that purity breaks a tie.
-- That the report mentions each draw that was left out because it didn't settle.
+- That the report mentions each draw that was left out because it didn't settle, and warns of
+  smaller draws that fail.
 - The curve fit, the law of aging, reading the file and the command, and the rest of the report,
   including how its figures are rounded, and that each lands in its own row and column.

@@ -10,6 +10,7 @@ import ./rig { Rig }
 import ./search { Tuned }
 import ./supply { Supply }
 import ./timing { Timing }
+import ./turndown
 
 // Estimates the purity and output of a two-bed oxygen plant. Exits with 1 if there's a shortfall.
 type Command =
@@ -36,6 +37,7 @@ fn check(plant: Plant) -> Outcome {
   entered = supply.assess(rig, plant.need, plant.controller.timing)
   text = report.heading(plant)
     + report.summary("Entered timing", plant, entered)
+    + report.smaller_draws(turndown.of(entered))
     + report.settled_cycle(entered)
     + report.aging_table(entered, aging.outlooks(rig, plant.aging, entered))
   Outcome { text, supply: entered }
@@ -65,7 +67,9 @@ fn search_timings(plant: Plant, effort: Effort) -> Outcome {
 
   text = report.heading(plant)
     + report.summary("Entered timing", plant, entered)
+    + report.smaller_draws(turndown.of(entered))
     + report.summary("Best timing", plant, best.supply)
+    + report.smaller_draws(turndown.of(best.supply))
     + report.search_notes(best.search)
     + report.settled_cycle(best.supply)
     + report.aging_table(best.supply, aging.outlooks(rig, plant.aging, best.supply))

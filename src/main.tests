@@ -69,7 +69,19 @@ test "a limit on the draw comes with a warning if drawing less fails the floor" 
   with_tool(() => {
     ran = run_on("check", json.encode(hospital))
     expect ran.exit_code == 1 and ran.stdout.contains("Draw no more than 7")
-    expect ran.stdout.contains("  WARNING: a smaller draw can fail the floor")
+    expect ran.stdout.contains(
+      "  WARNING: a smaller draw can fail the floor. 0.1 L/min has only 88.80% oxygen.\n"
+    )
+  })
+}
+
+test "a search warns of smaller draws at both the entered timing and the best" with scenarios {
+  var hospital = samples.argon_hospital()
+  hospital.controller.search.shortest = hospital.controller.timing
+  hospital.controller.search.longest = hospital.controller.timing
+  hospital.aging.years = []
+  with_tool(() => {
+    expect run_on("search", json.encode(hospital)).stdout.count("WARNING: a smaller draw") == 2
   })
 }
 
@@ -112,6 +124,7 @@ test "a demand whose own cycle doesn't settle is left out, and isn't said to fai
     expect ran.exit_code == 0 and not ran.stdout.contains("0.1 L/min at")
     expect ran.stdout.contains("venting the surplus. The demand alone didn't settle\n")
     expect ran.stdout.contains("  Left out: 1 draw at which the cycle didn't settle\n")
+    expect ran.stdout.contains("  Not checked: 1 smaller draw at which the cycle didn't settle\n")
     expect ran.stdout.contains("(some draws didn't settle)  met only with a surplus")
   })
 }

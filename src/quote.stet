@@ -15,7 +15,7 @@ pub spec fn is_good_enough(cycle: Settled, need: Need) -> Bool {
     and delivered >= 0.999_999_999 * settle.moles_wanted(cycle.rig, cycle.timing, cycle.flow)
 }
 
-fn is_pure_enough(cycle: Settled, need: Need) -> Bool {
+pub fn is_pure_enough(cycle: Settled, need: Need) -> Bool {
   cycle.run.lowest_purity * 100.0 >= F64(need.purity_percent)
 }
 

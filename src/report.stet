@@ -9,6 +9,7 @@ import ./quote { Quote }
 import ./search { Search, Tuned }
 import ./supply { Supply }
 import ./timing { Timing }
+import ./turndown { Turndown }
 import ./uptake
 
 // Purity and pressure are rounded down, so that a near miss never reads as a pass.
@@ -89,6 +90,22 @@ pub fn summary(title: Str, plant: Plant, supply: Supply) -> Text {
   if supply.unsettled() > 0 {
     draws = supply.unsettled().with_noun("draw", "draws")
     text += "  Left out: {draws} at which the cycle didn't settle\n"
+  }
+
+  text
+}
+
+pub fn smaller_draws(turndown: Turndown) -> Text {
+  var text = ""
+  if turndown.worst is some(dip) {
+    text += "  WARNING: a smaller draw can fail the floor. "
+    text += "{dip.flow} L/min has only {percent(dip.purity)} oxygen.\n"
+    text += "  Keep the draw steady, and vent any surplus\n"
+  }
+
+  if turndown.unsettled > 0 {
+    draws = turndown.unsettled.with_noun("smaller draw", "smaller draws")
+    text += "  Not checked: {draws} at which the cycle didn't settle\n"
   }
 
   text
