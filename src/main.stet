@@ -104,7 +104,8 @@ fn complain(exit_code: u8, message: Str) -> u8 {
 }
 
 fn main() -> u8 {
-  // A command that's understood gets a report, or exits with 2.
+  // The command is always read. One that's understood gets a report, or exits with 2.
+  claim cli.read called
   claim not cli.read returned _ or run returned _ or result == 2
 
   // The report is printed, and the exit code says if there's a shortfall, unless the code is 3.

@@ -71,6 +71,9 @@ pub fn settle(rig: Rig, timing: Timing, flow: Flow, take start: State) -> Settle
     )
   }
 
+  // It doesn't give up early.
+  claim if result is none { model.run_half_cycle.calls.size == 400 }
+
   draw = gas.moles_per_second(F64(flow))
   product = moles_wanted(rig, timing, flow)
   var accelerator = Accelerator.new()
