@@ -9,12 +9,21 @@
   breaks a tie.
 - **How do granules age?** The spec gives no law. They lose a share of their capacity and of their
   speed each year, and the engineer enters both shares.
+- **Must `search` find the very best timing?** Only `--exhaustive` does, and it takes hours on the
+  example. The quick search climbs one peak, and can miss a better one. Climbing from several
+  starts would miss less, and take several times as long.
+- **Should a quote allow for the model's own error?** It doesn't. Its cycle may be right at the
+  floor, and the engineer chooses any margin by raising the floor.
+- **Is the demand steady?** Yes. If a smaller draw would fail the floor there's a warning, but the
+  quote and the exit code stand. So they do when the demand is met only by venting a surplus.
+- **Should an entered timing outside the search range be able to win?** It can't. So the "best"
+  timing can give less than the entered one, and exit with 1 though the entered one meets the demand.
 
 ## Rules that must always hold
 1. No output is quoted below my purity floor, or below my pipeline's pressure, or that its cycle
    didn't deliver.
 2. No output is quoted from a cycle that hasn't settled.
-3. Demand that the plant can't meet is shown as a shortfall, in full.
+3. Demand that the plant can't meet is shown as a shortfall, in full. Demand that it can meet isn't.
 4. Every step lasts whole ticks, and bed B does just what bed A did half a cycle earlier.
 5. The model neither makes nor loses gas.
 6. The search stays within the timings that I allow, and picks the best one that it tried. It
@@ -33,5 +42,4 @@
 - When nothing passes, the report gives the nearest cycle's purity and pressure, but not its flow.
 - The aging table shows the purity if today's draw isn't cut, and marks it FAILS if it wouldn't pass.
 - An uptake curve that misses one of its points by over 10% gets a warning, and is still used.
-- The entered timing needn't be within the search range. The best timing always is.
 - Aging doesn't affect the exit code.

@@ -24,7 +24,8 @@ The search prints this, and then the settled cycle and the tables on aging:
       Demand: met, with 500.0 L/min at 93.35% oxygen and 6.23 bar gauge
       Timings tried: 370
 
-It tries a coarse grid and climbs from the best point, so it could miss a better timing elsewhere.
+It tries a coarse grid and climbs from the best point, so it can miss a better timing elsewhere. A
+very wide range makes the grid coarser, and has cost as much as a fifth of the output.
 `search --exhaustive` tries them all, at some 100 to 200 a second, and again for each age.
 
 The exit code is 0 if the demand is met today, 1 for a shortfall, 2 for a bad file or command, and 3
@@ -64,8 +65,11 @@ true to a real plant, or that the program can't panic.
 Proved:
 - The shortfall is exactly the demand beyond the quoted output. The rest of the demand is covered by
   a cycle that passed for that plant and timing, at the hospital's own floor and pressure.
+- There's no shortfall if the demand's own cycle passes. It's tried unless the compressor takes in
+  too little oxygen for it, and working that out is only tested.
 - The report's verdicts say plainly "met" only if a cycle passed at just the demand, and give any
-  shortfall in full. The aging table says "passes" only of a draw that could be quoted at that age.
+  shortfall in full. The aging table says "passes" only of a draw that could be quoted at that age,
+  and never fails the draw that it gives as the most for that age.
 - In the printed schedule, steps last the whole ticks that were asked for, each bed does what the
   other did exactly half a cycle earlier, and the beds are never fed together. That the model runs
   its steps for those ticks is only tested.
@@ -75,6 +79,7 @@ Proved:
   passing draw that was found for it. That there's no larger one is only tested.
 - The search at each age has the same floor, range and effort, and never does worse than keeping
   today's best timing.
+- A cycle is given up on only after 400 half cycles.
 - Once a report has been worked out, it's printed whole, and the exit code is 1 for a shortfall and
   0 for none, or else the code is 3.
 
@@ -92,12 +97,14 @@ fails the floor. It doesn't try the draws between those, or any on aged granules
 
 Only tested:
 - The model, which supplies those amounts, purities and pressures. It's compared with a separate,
-  plain simulation of both beds, on the example and on a quite different plant. It conserves each
-  gas on generated plants, and generated plants that are left running keep to their quotes. It
-  hasn't been compared with a real plant. On five variants of the example, time steps 20 times finer
-  raised the output by 0.2% to 1.4%.
+  plain simulation of both beds, on the example, on a quite different plant and on generated
+  granules. It conserves each gas on generated plants, and generated plants that are left running
+  keep to their quotes. It hasn't been compared with a real plant.
+- That its time steps are fine enough. On 400 varied plants, much finer ones moved the purity by up
+  to 0.4 points, either way. The output was within 2% on nine plants in ten, and at worst 6% too
+  high or 27% too low. So leave a margin on the floor.
 - That a cycle settles at all, that the largest draw is found, that the quick search finds the best
-  timing, and that purity breaks a tie.
+  timing, and that purity breaks a tie. Where the purity has two peaks, a larger draw can be missed.
 - That the report mentions each draw that was left out because it didn't settle, and warns of
   smaller draws that fail.
 - The curve fit, the law of aging, reading the file and the command, and the rest of the report,
