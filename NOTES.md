@@ -1,21 +1,9 @@
 # Notes
 
 ## Open questions about the spec
-- **Is the floor on the mean purity, or on the lowest?** The lowest at the outlet in the whole
-  cycle, which is the safer reading.
-- **Does gas count as output at any pressure?** No. The engineer enters the pressure that the
-  pipeline needs, and a draw that lets the receiver sag below it isn't quoted.
-- **What is "the most oxygen"?** The largest flow of product that meets the floor. Extra purity only
-  breaks a tie.
-- **How do granules age?** The spec gives no law. They lose a share of their capacity and of their
-  speed each year, and the engineer enters both shares.
 - **Must `search` find the very best timing?** Only `--exhaustive` does, and it takes hours on the
   example. The quick search climbs one peak, and can miss a better one. Climbing from several
   starts would miss less, and take several times as long.
-- **Should a quote allow for the model's own error?** It doesn't. Its cycle may be right at the
-  floor, and the engineer chooses any margin by raising the floor.
-- **Is the demand steady?** Yes. If a smaller draw would fail the floor there's a warning, but the
-  quote and the exit code stand. So they do when the demand is met only by venting a surplus.
 - **Should an entered timing outside the search range be able to win?** It can't. So the "best"
   timing can give less than the entered one, and exit with 1 though the entered one meets the demand.
 
@@ -30,6 +18,13 @@
    always tries the entered timing, if I allow that.
 
 ## Other rules that a user would notice
+- The floor is on the lowest purity at the outlet in the whole cycle. A draw that lets the receiver
+  sag below the pipeline's pressure isn't output.
+- "The most oxygen" is the largest flow that meets the floor. Extra purity only breaks a tie.
+- Granules lose a share of their capacity and of their speed each year.
+- A quote has no margin for the model's error. The engineer raises the floor for that.
+- The demand is steady. A smaller draw that fails gets a warning, and doesn't change the quote or
+  the exit code. Nor does having to vent a surplus.
 - Flows go in steps of 0.1 L/min, and the floor in steps of 0.01%. A finer demand or floor is refused.
 - A floor of 21% or less is refused, since plain air would meet it.
 - Purities, and the pressures beside them, are rounded down. The oxygen in each cell of a bed is
