@@ -137,3 +137,58 @@ test "a step that's held at its shortest is pointed out, unless that's no ticks"
 
   expect found.steps_at_edge() == [Stage.vent, Stage.equalize]
 }
+
+type Short = Int where 0 <= it <= 100
+type Slack = Int where 0 <= it <= 900
+
+fn range_around(top: Timing, slack: [Slack; 3]) -> Range {
+  Range {
+    shortest: Timing { vent: 1, purge: 0, equalize: 0 },
+    longest: Timing {
+      vent: top.vent + slack[0],
+      purge: top.purge + slack[1],
+      equalize: top.equalize + slack[2],
+    },
+  }
+}
+
+// This is the shape of a plant that barely reaches its floor. Only `top` passes, and the near
+// misses lead to it only where each step is within a factor of 3. Elsewhere they lead to longer
+// timings.
+fn hill_with_decoy(timing: Timing, top: Timing) -> Score {
+  gaps =
+    Stage.all.map(stage => (F64(timing.ticks(stage) + 1) / F64(top.ticks(stage) + 1)).ln().abs())
+  if gaps.all(gap => gap <= (3.0).ln()) {
+    return Score { flow: if timing == top { 1 } else { 0 }, tie_break: -gaps.sum() }
+  }
+
+  Score { flow: 0, tie_break: -10.0 - 1.0 / F64(timing.half_cycle()) }
+}
+
+test "widening a range to 1,000 ticks doesn't hide a hill, whatever timing was entered" (
+  ticks: [Short; 3],
+  slack: [Slack; 3],
+  entered: [Slack; 3],
+) {
+  top = Timing { vent: ticks[0] + 1, purge: ticks[1], equalize: ticks[2] }
+  first = Timing { vent: entered[0] + 1, purge: entered[1], equalize: entered[2] }
+  expect run(range_around(top, slack), first, false, timing => hill_with_decoy(timing, top)).best
+    == top
+}
+
+test "no range hides the hill that the entered timing is on" (ticks: [Short; 3]) {
+  top = Timing { vent: ticks[0] + 1, purge: ticks[1], equalize: ticks[2] }
+  first = Timing { vent: 2 * top.vent, purge: top.purge / 2, equalize: 2 * top.equalize }
+  range = Range {
+    shortest: Timing { vent: 1, purge: 0, equalize: 0 },
+    longest: Timing { vent: 1_000_000_000, purge: 1_000_000_000, equalize: 1_000_000_000 },
+  }
+
+  // Long cycles come nearer to passing than the entered one does.
+  found = run(range, first, false, timing => {
+    if timing.half_cycle() > 5000 { return Score { flow: 0, tie_break: -0.1 } }
+    hill_with_decoy(timing, top)
+  })
+
+  expect found.best == top
+}
