@@ -1,9 +1,6 @@
 # Notes
 
 ## Open questions about the spec
-- **Must `search` find the very best timing?** Only `--exhaustive` does, and it takes hours on the
-  example. The quick search climbs one peak, and can miss a better one. Climbing from several
-  starts would miss less, and take several times as long.
 - **Should an entered timing outside the search range be able to win?** It can't. So the "best"
   timing can give less than the entered one, and exit with 1 though the entered one meets the demand.
 
@@ -25,6 +22,7 @@
 - A quote has no margin for the model's error. The engineer raises the floor for that.
 - The demand is steady. A smaller draw that fails gets a warning, and doesn't change the quote or
   the exit code. Nor does having to vent a surplus.
+- The quick search needn't find the very best timing, but it climbs from several starts, at every age.
 - Flows go in steps of 0.1 L/min, and the floor in steps of 0.01%. A finer demand or floor is refused.
 - A floor of 21% or less is refused, since plain air would meet it.
 - Purities, and the pressures beside them, are rounded down. The oxygen in each cell of a bed is

@@ -11,7 +11,7 @@ Its figures are for planning. They don't replace the plant's oxygen analyzer.
 
     stet build
     tmp/main check examples/district-hospital.json     # the timing that's in the file
-    tmp/main search examples/district-hospital.json    # the best timing, in about 20 seconds
+    tmp/main search examples/district-hospital.json    # the best timing, in a minute or so
 
 The search prints this, and then the settled cycle and the tables on aging:
 
@@ -22,10 +22,10 @@ The search prints this, and then the settled cycle and the tables on aging:
     Best timing: vent 67, purge 19, equalize 12 (ticks of 0.5 s, a cycle of 98 s)
       Most output: 564.9 L/min at 93.00% oxygen and 6.12 bar gauge
       Demand: met, with 500.0 L/min at 93.35% oxygen and 6.23 bar gauge
-      Timings tried: 370
+      Timings tried: 759
 
-It tries a coarse grid and climbs from the best point, so it can miss a better timing elsewhere. A
-very wide range makes the grid coarser, and has cost as much as a fifth of the output.
+It climbs from three starts: the entered timing, the best of an even grid, and the best of a grid
+that's closer at the short end. So it can miss a better timing elsewhere.
 `search --exhaustive` tries them all, at some 100 to 200 a second, and again for each age.
 
 The exit code is 0 if the demand is met today, 1 for a shortfall, 2 for a bad file or command, and 3

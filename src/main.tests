@@ -205,7 +205,7 @@ test "--exhaustive tries every timing, where the quick search skips some" with s
   with_tool(() => {
     file = json.encode(hospital)
     expect run_on("search --exhaustive", file).stdout.contains("Timings tried: 30\n")
-    expect run_on("search", file).stdout.contains("Timings tried: 12\n")
+    expect run_on("search", file).stdout.contains("Timings tried: 19\n")
   })
 }
 
@@ -220,7 +220,7 @@ test "a search on aged granules says so too, though its best timing settled" wit
   with_tool(() => {
     ran = run_on("search", json.encode(hospital))
     (today, some(retimed)) = ran.stdout.cut_text("searched again") else panic("there's an age")
-    expect today.contains("Timings with a draw that didn't settle: 1\n")
+    expect today.contains("Timings with a draw that didn't settle: 2\n")
     expect not today.contains("Left out") and not today.contains("(some draws didn't settle)")
     expect retimed.contains("(some draws didn't settle)")
   })

@@ -126,38 +126,112 @@ fn Search.sweep(edit self, strides: Strides, score: pure fn(Timing) -> Score) {
   @try_all(batch, score)
 }
 
-// Moves to the best timing nearby until none is better. It changes several steps at once, because
-// a longer vent often pays only with a shorter purge.
-fn Search.climb(edit self, strides: Strides, score: pure fn(Timing) -> Score) {
+// Tries them all, and returns the best, which is `first` unless another beats it.
+fn Search.best_of(
+  edit self,
+  first: Timing,
+  others: [Timing],
+  score: pure fn(Timing) -> Score,
+) -> Timing {
   claim carries_on(self, old self, score)
 
-  loop {
-    from = @best
-    var nearby = List<Timing>()
-    for vent in -1..=1 {
-      for purge in -1..=1 {
-        for equalize in -1..=1 {
-          nearby.push(
-            @range.nearest(
-              from.vent + vent * strides[0],
-              from.purge + purge * strides[1],
-              from.equalize + equalize * strides[2],
-            )
+  @try_all([first] + others, score)
+  var best = first
+  for timing in others {
+    if @tried[timing].beats(@tried[best]) { best = timing }
+  }
+
+  best
+}
+
+// These change several steps at once, because a longer vent often pays only with a shorter purge.
+fn neighbors(range: Range, from: Timing, strides: Strides) -> List<Timing> {
+  var nearby = List<Timing>()
+  for vent in -1..=1 {
+    for purge in -1..=1 {
+      for equalize in -1..=1 {
+        nearby.push(
+          range.nearest(
+            from.vent + vent * strides[0],
+            from.purge + purge * strides[1],
+            from.equalize + equalize * strides[2],
           )
-        }
+        )
       }
     }
+  }
 
-    @try_all(nearby, score)
-    if @best == from { return }
+  nearby
+}
+
+// Halves the strides, moves to the best neighbor until none is better, and so on down to one tick.
+fn Search.climb(edit self, start: Timing, take strides: Strides, score: pure fn(Timing) -> Score) {
+  claim carries_on(self, old self, score)
+
+  var at = start
+  while strides.any(stride => stride > 1) {
+    strides = strides.map(stride => stride.ceil_div(2))
+    loop {
+      next = @best_of(at, neighbors(@range, at, strides), score)
+      if next == at { break }
+      at = next
+    }
   }
 }
 
-// The coarse grid has up to six values for each step.
+// Strides that suit a timing's own size, however wide the range is.
+fn strides_at(timing: Timing) -> Strides {
+  Stage.all.map(stage => max(timing.ticks(stage).ceil_div(2), 2))
+}
+
+// Five values for a step, each the same multiple of the last. They count from 1, since a step can
+// have no ticks.
+fn ladder(range: Range, stage: Stage) -> List<Int> {
+  low = F64(range.shortest.ticks(stage) + 1)
+  high = F64(range.longest.ticks(stage) + 1)
+  [0.0, 0.25, 0.5, 0.75, 1.0].map(share => {
+    (low * (high / low).pow(share) - 1.0).round().to_int() else panic("it's within the range")
+  })
+}
+
+// In a wide range an even grid has hardly any short steps, where a tick matters most. This one
+// does.
+fn ratio_grid(range: Range) -> List<Timing> {
+  var grid = List<Timing>()
+  for vent in ladder(range, :vent) {
+    for purge in ladder(range, :purge) {
+      for equalize in ladder(range, :equalize) { grid.push(range.nearest(vent, purge, equalize)) }
+    }
+  }
+
+  grid
+}
+
+// Changes one step by 1, 2, 4 or more ticks, up to its own length. A climb's last strides are a
+// single tick, so it can stall on a ridge whose slope is too gentle to show in the output.
+fn leaps(range: Range, from: Timing) -> List<Timing> {
+  var landings = List<Timing>()
+  for stage in Stage.all {
+    var leap = 1
+    while leap <= from.ticks(stage) + 1 {
+      for change in [-leap, leap] {
+        ticks = Stage.all.map(step => from.ticks(step) + if step == stage { change } else { 0 })
+        landings.push(range.nearest(ticks[0], ticks[1], ticks[2]))
+      }
+
+      leap *= 2
+    }
+  }
+
+  landings
+}
+
+// The even grid has up to six values for each step.
 const grid_gaps = 5
 
-// Tries `first`, or the nearest timing in the range. Then it tries every timing if `is_exhaustive`,
-// and otherwise a coarse grid, from whose best it climbs in ever finer strides.
+// Tries `first`, or the nearest timing in the range. Then it tries every timing if `is_exhaustive`.
+// Otherwise it climbs from the best of an even grid, from `first` and from the best of a grid of
+// ratios, since the output can have several peaks.
 fn run(
   range: Range,
   first: Timing,
@@ -171,20 +245,27 @@ fn run(
   start = range.nearest(first.vent, first.purge, first.equalize)
   best_score = score(start)
   var search = Search { range, tried: Map.of_pairs([(start, best_score)]), best: start, best_score }
-  var strides = Stage.all.map(stage => {
-    span = range.longest.ticks(stage) - range.shortest.ticks(stage)
-    if is_exhaustive { 1 } else { max(span.ceil_div(grid_gaps), 1) }
-  })
-
-  search.sweep(strides, score)
-  while strides.any(stride => stride > 1) {
-    invariant search.range == range and is_scored_by(search, score) and search.tried.has(start)
-
-    strides = strides.map(stride => stride.ceil_div(2))
-    search.climb(strides, score)
+  if is_exhaustive {
+    search.sweep([1, 1, 1], score)
+    return search
   }
 
-  search
+  even_strides = Stage.all.map(stage => {
+    span = range.longest.ticks(stage) - range.shortest.ticks(stage)
+    max(span.ceil_div(grid_gaps), 1)
+  })
+
+  search.sweep(even_strides, score)
+  search.climb(search.best, even_strides, score)
+  search.climb(start, strides_at(start), score)
+  ratio_best = search.best_of(range.shortest, ratio_grid(range), score)
+  search.climb(ratio_best, strides_at(ratio_best), score)
+  loop {
+    top = search.best
+    landing = search.best_of(top, leaps(range, top), score)
+    if landing == top { return search }
+    search.climb(landing, strides_at(landing), score)
+  }
 }
 
 // Counts the timings at which a draw was left out, and which may so have been scored too low.

@@ -67,7 +67,7 @@ test "near misses lead to the one timing in a vast range that passes" {
     Score { flow: if distance == 0 { 1 } else { 0 }, tie_break: -F64(distance) }
   })
 
-  expect found.best == Timing { vent: 777, purge: 12_345, equalize: 9 } and found.tried.size < 2000
+  expect found.best == Timing { vent: 777, purge: 12_345, equalize: 9 } and found.tried.size < 4000
   expect found.steps_at_edge().is_empty()
 }
 
@@ -191,4 +191,24 @@ test "no range hides the hill that the entered timing is on" (ticks: [Short; 3])
   })
 
   expect found.best == top
+}
+
+// The ridge is level for ten ticks at a time. It's too narrow for any grid to land on, so a climb
+// reaches it only with its last strides.
+test "a search follows a ridge that's too gentle to show from one tick to the next" {
+  range = Range {
+    shortest: Timing { vent: 10, purge: 0, equalize: 0 },
+    longest: Timing { vent: 400, purge: 400, equalize: 400 },
+  }
+
+  found = run(range, range.longest, false, timing => {
+    off_ridge = (timing.purge - 77).abs() + (timing.equalize - 59).abs()
+    if off_ridge > 0 {
+      return Score { flow: 0, tie_break: F64(timing.vent - 1000 * off_ridge) }
+    }
+
+    Score { flow: Flow(100 - (timing.vent - 30).abs() / 10), tie_break: F64(timing.vent) }
+  })
+
+  expect found.best_score.flow == 100
 }

@@ -20,8 +20,10 @@ expect_exit() {
 expect_exit 1 check "$example"
 diff "$here/check.out" out
 
-expect_exit 0 search "$example"
-diff "$here/search.out" out
+# Each age is a search of its own, so all but the last are left to slow/example.sh.
+sed 's/"years": .*/"years": [10]/' "$example" > last-age.json
+expect_exit 0 search last-age.json
+grep -v '^      [135]  ' "$here/search.out" | diff - out
 
 expect_exit 2 check missing.json
 grep -q 'no such file or folder' err
