@@ -13,6 +13,7 @@
 5. The model neither makes nor loses gas.
 6. The search stays within the timings that I allow, and picks the best one that it tried. It
    always tries the entered timing, if I allow that.
+7. The report never calls a timing the best without telling me if some weren't tried.
 
 ## Other rules that a user would notice
 - The floor is on the lowest purity at the outlet in the whole cycle. A draw that lets the receiver

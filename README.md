@@ -23,6 +23,7 @@ The search prints this, and then the settled cycle and the tables on aging:
       Most output: 564.9 L/min at 93.00% oxygen and 6.12 bar gauge
       Demand: met, with 500.0 L/min at 93.35% oxygen and 6.23 bar gauge
       Timings tried: 759
+      Not every timing was tried, so a better one may exist. To be sure, use --exhaustive on a narrow range
 
 It climbs from three starts: the entered timing, the best of an even grid, and the best of a grid
 that's closer at the short end. So it can miss a better timing elsewhere.

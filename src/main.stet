@@ -59,6 +59,13 @@ fn search_timings(plant: Plant, effort: Effort) -> Outcome {
     supply_at(plant, plant.controller.timing).capacity.flow() <= result.supply.capacity.flow()
   }
 
+  // No timing in the range gives more than the best, or else the report says that one may.
+  claim result.text.contains(report.untried_note) or every timing: Timing {
+    if plant.controller.search.has(timing) {
+      capacity.find(Rig.of(plant), plant.need, timing).flow() <= result.supply.capacity.flow()
+    }
+  }
+
   rig = Rig.of(plant)
   range = plant.controller.search
   entered = supply.assess(rig, plant.need, plant.controller.timing)

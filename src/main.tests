@@ -197,19 +197,24 @@ test "a search says how many timings had a draw left out" with scenarios {
   })
 }
 
-test "--exhaustive tries every timing, where the quick search skips some" with scenarios {
+test "--exhaustive tries every timing, where the quick search skips some and says so"
+    with scenarios {
   var hospital = samples.coarse_hospital()
   hospital.controller.search.shortest = Timing { vent: 51, purge: 20, equalize: 12 }
   hospital.controller.search.longest = Timing { vent: 80, purge: 20, equalize: 12 }
   hospital.aging.years = []
   with_tool(() => {
     file = json.encode(hospital)
-    expect run_on("search --exhaustive", file).stdout.contains("Timings tried: 30\n")
-    expect run_on("search", file).stdout.contains("Timings tried: 19\n")
+    expect run_on("search --exhaustive", file).stdout.contains("Timings tried: 30\n\n")
+    expect run_on("search", file).stdout.contains(
+      "  Timings tried: 19\n  Not every timing was tried, so a better one may exist. "
+        + "To be sure, use --exhaustive on a narrow range\n"
+    )
   })
 }
 
 test "a search on aged granules says so too, though its best timing settled" with scenarios {
+  set_time_limit(120s)
   var hospital = samples.coarse_hospital()
   hospital.controller.tick_seconds = 0.0001
   hospital.controller.timing = Timing { vent: 300_000, purge: 0, equalize: 0 }

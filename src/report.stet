@@ -111,8 +111,13 @@ pub fn smaller_draws(turndown: Turndown) -> Text {
   text
 }
 
+pub const untried_note: Str = "  Not every timing was tried, so a better one may exist. To be sure, use --exhaustive on a narrow range\n"
+
 pub fn search_notes(search: Search) -> Text {
+  claim search.is_complete() or result.contains(untried_note)
+
   var text = "  Timings tried: {search.tried.size}\n"
+  if not search.is_complete() { text += untried_note }
   unsettled = search.unsettled()
   if unsettled > 0 {
     text += "  Timings with a draw that didn't settle: {unsettled}\n"

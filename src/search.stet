@@ -229,9 +229,33 @@ fn leaps(range: Range, from: Timing) -> List<Timing> {
 // The even grid has up to six values for each step.
 const grid_gaps = 5
 
-// Tries `first`, or the nearest timing in the range. Then it tries every timing if `is_exhaustive`.
-// Otherwise it climbs from the best of an even grid, from `first` and from the best of a grid of
-// ratios, since the output can have several peaks.
+// The output can have several peaks, so this climbs from the best of an even grid, from `start` and
+// from the best of a grid of ratios. Then it leaps from the best so far, until that gains nothing.
+fn Search.explore(edit self, start: Timing, score: pure fn(Timing) -> Score) {
+  claim carries_on(self, old self, score)
+
+  even_strides = Stage.all.map(stage => {
+    span = @range.longest.ticks(stage) - @range.shortest.ticks(stage)
+    max(span.ceil_div(grid_gaps), 1)
+  })
+
+  @sweep(even_strides, score)
+  @climb(@best, even_strides, score)
+  @climb(start, strides_at(start), score)
+  ratio_best = @best_of(@range.shortest, ratio_grid(@range), score)
+  @climb(ratio_best, strides_at(ratio_best), score)
+  loop {
+    invariant carries_on(self, old self, score)
+
+    top = @best
+    landing = @best_of(top, leaps(@range, top), score)
+    if landing == top { return }
+    @climb(landing, strides_at(landing), score)
+  }
+}
+
+// Tries `first`, or the nearest timing in the range, and then all of the others or a choice of
+// them.
 fn run(
   range: Range,
   first: Timing,
@@ -245,27 +269,31 @@ fn run(
   start = range.nearest(first.vent, first.purge, first.equalize)
   best_score = score(start)
   var search = Search { range, tried: Map.of_pairs([(start, best_score)]), best: start, best_score }
-  if is_exhaustive {
-    search.sweep([1, 1, 1], score)
-    return search
+  if is_exhaustive { search.sweep([1, 1, 1], score) } else { search.explore(start, score) }
+  search
+}
+
+// This stops at the first timing that wasn't tried, so it's quick however vast the range is.
+pub fn Search.is_complete(self) -> Bool {
+  claim result == has_tried_all(self)
+
+  low = @range.shortest
+  high = @range.longest
+  for vent in low.vent..high.vent + 1 {
+    invariant has_swept_to(self, [], vent, 0, 0)
+
+    for purge in low.purge..high.purge + 1 {
+      invariant has_swept_to(self, [], vent, purge, 0)
+
+      for equalize in low.equalize..high.equalize + 1 {
+        invariant has_swept_to(self, [], vent, purge, equalize)
+
+        if not @tried.has(Timing { vent, purge, equalize }) { return false }
+      }
+    }
   }
 
-  even_strides = Stage.all.map(stage => {
-    span = range.longest.ticks(stage) - range.shortest.ticks(stage)
-    max(span.ceil_div(grid_gaps), 1)
-  })
-
-  search.sweep(even_strides, score)
-  search.climb(search.best, even_strides, score)
-  search.climb(start, strides_at(start), score)
-  ratio_best = search.best_of(range.shortest, ratio_grid(range), score)
-  search.climb(ratio_best, strides_at(ratio_best), score)
-  loop {
-    top = search.best
-    landing = search.best_of(top, leaps(range, top), score)
-    if landing == top { return search }
-    search.climb(landing, strides_at(landing), score)
-  }
+  true
 }
 
 // Counts the timings at which a draw was left out, and which may so have been scored too low.
@@ -301,8 +329,10 @@ pub fn tune(rig: Rig, need: Need, range: Range, first: Timing, is_exhaustive: Bo
     capacity.find(rig, need, first).flow() <= result.supply.capacity.flow()
   }
 
-  // After an exhaustive search, no timing in the range does.
-  claim if is_exhaustive {
+  // After a complete search, as an exhaustive one is, no timing in the range does.
+  claim result.search.range == range
+  claim if is_exhaustive { has_tried_all(result.search) }
+  claim if has_tried_all(result.search) {
     every timing: Timing {
       if range.has(timing) {
         capacity.find(rig, need, timing).flow() <= result.supply.capacity.flow()

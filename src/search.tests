@@ -34,6 +34,17 @@ test "an exhaustive search tries each timing in the range" (
   )
 }
 
+test "a search is complete just when it has tried as many timings as the range holds" (
+  low: [Few; 3],
+  extra: [Few; 3],
+  seed: u8,
+) {
+  range = range_of(low, extra)
+  found = run(range, range.shortest, false, timing => scattered(timing, seed))
+  expect found.is_complete()
+    == (found.tried.size == (extra[0] + 1) * (extra[1] + 1) * (extra[2] + 1))
+}
+
 test "a quick search ends on a peak, and no lower than it began" (
   low: [Few; 3],
   extra: [Few; 3],
@@ -68,7 +79,7 @@ test "near misses lead to the one timing in a vast range that passes" {
   })
 
   expect found.best == Timing { vent: 777, purge: 12_345, equalize: 9 } and found.tried.size < 4000
-  expect found.steps_at_edge().is_empty()
+  expect found.steps_at_edge().is_empty() and not found.is_complete()
 }
 
 test "a step that the range holds back is pointed out" {

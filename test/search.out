@@ -9,6 +9,7 @@ Best timing: vent 67, purge 19, equalize 12 (ticks of 0.5 s, a cycle of 98 s)
   Most output: 564.9 L/min at 93.00% oxygen and 6.12 bar gauge
   Demand: met, with 500.0 L/min at 93.35% oxygen and 6.23 bar gauge
   Timings tried: 759
+  Not every timing was tried, so a better one may exist. To be sure, use --exhaustive on a narrow range
 
 Settled cycle at 500.0 L/min, with bar gauge at the end of each step
   ticks    bed A     bed B        A     B  receiver
