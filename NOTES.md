@@ -24,6 +24,7 @@
 - The demand is steady. A smaller draw that fails gets a warning, and doesn't change the quote or
   the exit code. Nor does having to vent a surplus.
 - The quick search needn't find the very best timing, but it climbs from several starts, at every age.
+  If it happens to try every timing today, it tries them all at each age too.
 - Flows go in steps of 0.1 L/min, and the floor in steps of 0.01%. A finer demand or floor is refused.
 - A floor of 21% or less is refused, since plain air would meet it.
 - Purities, and the pressures beside them, are rounded down. The oxygen in each cell of a bed is

@@ -44,11 +44,13 @@ fn check(plant: Plant) -> Outcome {
 }
 
 fn search_timings(plant: Plant, effort: Effort) -> Outcome {
-  // Every search, at every age, has the effort and the range that were asked for.
+  // Every search, at every age, has the effort and the range that were asked for. It only tries
+  // more if today's search happened to try everything.
   claim before search.tune(_, need, range, _, is_exhaustive) {
     identical(need, plant.need)
       and range == plant.controller.search
-      and is_exhaustive == effort.exhaustive
+      and (is_exhaustive == effort.exhaustive
+        or (is_exhaustive and any search.tune(_) returned today { today.search.is_complete() }))
   }
 
   // The best timing that's printed gives no less than the entered one, if that's in the range.
@@ -93,8 +95,12 @@ fn retime(rig: Rig, plant: Plant, effort: Effort, today: Tuned, years: Years) ->
     capacity.find(aged, plant.need, today.search.best).flow() <= result.supply.capacity.flow()
   }
 
+  // The report admits to untried timings only for today, so no age may have some if today has none.
+  claim if today.search.is_complete() { result.search.is_complete() }
+
   worn = aging.aged(rig, plant.aging, years)
-  search.tune(worn, plant.need, plant.controller.search, today.search.best, effort.exhaustive)
+  is_exhaustive = effort.exhaustive or today.search.is_complete()
+  search.tune(worn, plant.need, plant.controller.search, today.search.best, is_exhaustive)
 }
 
 fn read_plant(file: cli.File) -> Plant { plant.parse(io.read(file.path())) }

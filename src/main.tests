@@ -230,3 +230,19 @@ test "a search on aged granules says so too, though its best timing settled" wit
     expect retimed.contains("(some draws didn't settle)")
   })
 }
+
+// Today's search is given, so that each test can choose what it found.
+fn retimed_after(hospital: Plant, searched: timing.Range, is_exhaustive: Bool) -> Tuned {
+  rig = Rig.of(hospital)
+  today = search.tune(rig, hospital.need, searched, hospital.controller.timing, is_exhaustive)
+  retime(rig, hospital, Effort { exhaustive: false }, today, 1.0)
+}
+
+test "if every timing was tried today, so that the report has no caveat, it is at each age too" {
+  var hospital = samples.coarse_hospital()
+  hospital.controller.search.shortest = Timing { vent: 51, purge: 20, equalize: 12 }
+  hospital.controller.search.longest = Timing { vent: 80, purge: 20, equalize: 12 }
+  is_complete = each(false, true)
+  expect retimed_after(hospital, hospital.controller.search, is_complete).search.is_complete()
+    == is_complete
+}
