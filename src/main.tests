@@ -246,3 +246,42 @@ test "if every timing was tried today, so that the report has no caveat, it is a
   expect retimed_after(hospital, hospital.controller.search, is_complete).search.is_complete()
     == is_complete
 }
+
+const usual = Timing { vent: 50, purge: 40, equalize: 8 }
+const tuned = Timing { vent: 67, purge: 19, equalize: 12 }
+
+fn with_timings(take hospital: Plant, entered: Timing, shortest: Timing, longest: Timing) -> Plant {
+  hospital.controller.timing = entered
+  hospital.controller.search = timing.Range { shortest, longest }
+  hospital.aging.years = []
+  hospital
+}
+
+const entered_gives_more: Str = embed "../test/cases/entered-gives-more.out"
+const entered_gives_less: Str = embed "../test/cases/entered-gives-less.out"
+const neither_passes: Str = embed "../test/cases/neither-passes.out"
+
+test "an entered timing outside the range that gives more gets a warning" with scenarios {
+  hospital = with_timings(samples.hospital(), tuned, usual, Timing { ..usual, vent: 51 })
+  with_tool(() => {
+    expect run_on("search --exhaustive", json.encode(hospital))
+      == CommandResult { exit_code: 1, stdout: entered_gives_more }
+  })
+}
+
+test "an entered timing outside the range that gives less gets no warning" with scenarios {
+  hospital = with_timings(samples.hospital(), usual, tuned, tuned)
+  with_tool(() => {
+    expect run_on("search", json.encode(hospital))
+      == CommandResult { exit_code: 0, stdout: entered_gives_less }
+  })
+}
+
+test "nor does one that comes nearer to passing, if neither has any output" with scenarios {
+  var hospital = with_timings(samples.hospital(), tuned, usual, usual)
+  hospital.need.purity_percent = 97
+  with_tool(() => {
+    expect run_on("search", json.encode(hospital))
+      == CommandResult { exit_code: 1, stdout: neither_passes }
+  })
+}
