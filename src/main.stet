@@ -61,6 +61,10 @@ fn search_timings(plant: Plant, effort: Effort) -> Outcome {
     supply_at(plant, plant.controller.timing).capacity.flow() <= result.supply.capacity.flow()
   }
 
+  // Wherever the entered timing is, nobody is led away from it to less output without a warning.
+  claim result.text.contains(report.entered_warning)
+    or supply_at(plant, plant.controller.timing).capacity.flow() <= result.supply.capacity.flow()
+
   // No timing in the range gives more than the best, or else the report says that one may.
   claim result.text.contains(report.untried_note) or every timing: Timing {
     if plant.controller.search.has(timing) {

@@ -130,6 +130,8 @@ pub fn search_notes(search: Search) -> Text {
   text
 }
 
+pub const entered_warning: Str = "  WARNING: the entered timing is outside the search range, and gives more. Keep it, or widen the range\n"
+
 // Adding zero turns -0 into 0.
 fn gauge(bar: F64, air_bar: F64) -> Text { ((bar - air_bar).round_to(2) + 0.0).to_fixed(2) }
 
