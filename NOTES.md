@@ -1,8 +1,9 @@
 # Notes
 
 ## Open questions about the spec
-- **Should an entered timing outside the search range be able to win?** It can't. So the "best"
-  timing can give less than the entered one, and exit with 1 though the entered one meets the demand.
+- **Should the table of timings searched again warn about my timing too?** It doesn't, since the
+  tables are to stay as they are. So an entered timing that's outside the range, and gives no more
+  than the best today, could give more than the best at some age without a word.
 
 ## Rules that must always hold
 1. No output is quoted below my purity floor, or below my pipeline's pressure, or that its cycle
@@ -13,7 +14,8 @@
 5. The model neither makes nor loses gas.
 6. The search stays within the timings that I allow, and picks the best one that it tried. It
    always tries the entered timing, if I allow that.
-7. The report never calls a timing the best without telling me if some weren't tried.
+7. The report never calls a timing the best without telling me if mine gives more, or if some
+   weren't tried.
 
 ## Other rules that a user would notice
 - The floor is on the lowest purity at the outlet in the whole cycle. A draw that lets the receiver
@@ -25,6 +27,8 @@
   the exit code. Nor does having to vent a surplus.
 - The quick search needn't find the very best timing, but it climbs from several starts, at every age.
   If it happens to try every timing today, it tries them all at each age too.
+- The range is a hard limit. An entered timing outside it never wins or sets the exit code, but gets
+  a warning if its most output today is larger. "None" counts as 0, and a tie gets no warning.
 - Flows go in steps of 0.1 L/min, and the floor in steps of 0.01%. A finer demand or floor is refused.
 - A floor of 21% or less is refused, since plain air would meet it.
 - Purities, and the pressures beside them, are rounded down. The oxygen in each cell of a bed is

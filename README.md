@@ -30,7 +30,8 @@ that's closer at the short end. So it can miss a better timing elsewhere.
 `search --exhaustive` tries them all, at some 100 to 200 a second, and again for each age.
 
 The exit code is 0 if the demand is met today, 1 for a shortfall, 2 for a bad file or command, and 3
-if the report couldn't be written. For `search`, 0 and 1 are about the best timing.
+if the report couldn't be written. For `search`, 0 and 1 are about the best timing in the range.
+If the entered timing is outside the range and gives more, there's a warning.
 
 ## The plant file
 Copy [the example](examples/district-hospital.json), whose numbers are made up, and put in your own.

@@ -84,9 +84,11 @@ fn search_timings(plant: Plant, effort: Effort) -> Outcome {
     + report.summary("Best timing", plant, best.supply)
     + report.smaller_draws(turndown.of(best.supply))
     + report.search_notes(best.search)
+    + report.entered_note(entered, best.supply)
     + report.settled_cycle(best.supply)
     + report.aging_table(best.supply, aging.outlooks(rig, plant.aging, best.supply))
     + report.retimed_table(retimed)
+  prove text.contains(report.entered_note(entered, best.supply))
   Outcome { text, supply: best.supply }
 }
 

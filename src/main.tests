@@ -285,3 +285,21 @@ test "nor does one that comes nearer to passing, if neither has any output" with
       == CommandResult { exit_code: 1, stdout: neither_passes }
   })
 }
+
+test "nor does one that ties, though it's purer" {
+  var hospital = samples.coarse_hospital()
+  hospital.controller.tick_seconds = 0.0001
+  one = Timing { vent: 250_000, purge: 200_000, equalize: 40_000 }
+  other = Timing { ..one, vent: 250_001 }
+  (entered, only) = each((one, other), (other, one))
+  text =
+    search_timings(with_timings(hospital, entered, only, only), Effort { exhaustive: false }).text
+  expect text.count("Most output: 406.8 L/min") == 2 and not text.contains("WARNING")
+}
+
+test "any output is more than none" {
+  brief = Timing { vent: 1, purge: 0, equalize: 0 }
+  hospital = with_timings(samples.coarse_hospital(), usual, brief, brief)
+  outcome = search_timings(hospital, Effort { exhaustive: false })
+  expect outcome.supply.capacity.best is none and outcome.text.ends_with(report.entered_warning)
+}

@@ -132,6 +132,11 @@ pub fn search_notes(search: Search) -> Text {
 
 pub const entered_warning: Str = "  WARNING: the entered timing is outside the search range, and gives more. Keep it, or widen the range\n"
 
+// An entered timing that's within the range is always tried, so it can't give more than the best.
+pub fn entered_note(entered: Supply, best: Supply) -> Str {
+  if entered.capacity.flow() > best.capacity.flow() { entered_warning } else { "" }
+}
+
 // Adding zero turns -0 into 0.
 fn gauge(bar: F64, air_bar: F64) -> Text { ((bar - air_bar).round_to(2) + 0.0).to_fixed(2) }
 
