@@ -13,7 +13,7 @@
 4. Every step lasts whole ticks, and bed B does just what bed A did half a cycle earlier.
 5. The model neither makes nor loses gas.
 6. The search stays within the timings that I allow, and picks the best one that it tried. It
-   always tries the entered timing, if I allow that.
+   always tries the entered timing, at every age, if I allow that.
 7. The report never calls a timing the best without telling me if mine gives more, or if some
    weren't tried.
 

@@ -96,17 +96,26 @@ fn retime(rig: Rig, plant: Plant, effort: Effort, today: Tuned, years: Years) ->
   spec aged = aging.aged(rig, plant.aging, years)
   claim identical(result.supply, supply.assess(aged, plant.need, result.search.best))
 
-  // A new timing is never worse than keeping today's best.
+  // A new timing is never worse than keeping today's best, or than the entered one if it's allowed.
   claim if plant.controller.search.has(today.search.best) {
     capacity.find(aged, plant.need, today.search.best).flow() <= result.supply.capacity.flow()
+      and if plant.controller.search.has(plant.controller.timing) {
+        capacity.find(aged, plant.need, plant.controller.timing).flow()
+          <= result.supply.capacity.flow()
+      }
   }
 
   // The report admits to untried timings only for today, so no age may have some if today has none.
   claim if today.search.is_complete() { result.search.is_complete() }
 
   worn = aging.aged(rig, plant.aging, years)
-  is_exhaustive = effort.exhaustive or today.search.is_complete()
-  search.tune(worn, plant.need, plant.controller.search, today.search.best, is_exhaustive)
+  range = plant.controller.search
+  entered = plant.controller.timing
+  is_entered_better = range.has(entered)
+    and capacity.find(worn, plant.need, entered).flow()
+      > capacity.find(worn, plant.need, today.search.best).flow()
+  first = if is_entered_better { entered } else { today.search.best }
+  search.tune(worn, plant.need, range, first, effort.exhaustive or today.search.is_complete())
 }
 
 fn read_plant(file: cli.File) -> Plant { plant.parse(io.read(file.path())) }

@@ -247,6 +247,21 @@ test "if every timing was tried today, so that the report has no caveat, it is a
     == is_complete
 }
 
+test "an age's search starts from the entered timing, if that gives more than today's best" {
+  var hospital = samples.coarse_hospital()
+  hospital.controller.tick_seconds = 0.0001
+  entered = Timing { vent: 355_001, purge: 100_000, equalize: 60_000 }
+  shortest = Timing { ..entered, vent: 200_000 }
+  hospital.controller.timing = entered
+  hospital.controller.search = timing.Range {
+    shortest,
+    longest: Timing { ..entered, vent: 500_000 },
+  }
+
+  poor = timing.Range { shortest, longest: Timing { ..entered, vent: 200_100 } }
+  expect retimed_after(hospital, poor, false).search.tried.has(entered)
+}
+
 const usual = Timing { vent: 50, purge: 40, equalize: 8 }
 const tuned = Timing { vent: 67, purge: 19, equalize: 12 }
 
