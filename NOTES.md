@@ -16,6 +16,7 @@
    always tries the entered timing, at every age, if I allow that.
 7. The report never calls a timing the best without telling me if mine gives more, or if some
    weren't tried.
+8. A warning of smaller draws is about the timing that it's printed under.
 
 ## Other rules that a user would notice
 - The floor is on the lowest purity at the outlet in the whole cycle. A draw that lets the receiver

@@ -30,7 +30,11 @@ fn supply_at(plant: Plant, timing: Timing) -> Supply {
 }
 
 fn check(plant: Plant) -> Outcome {
-  claim result.text.contains(report.summary("Entered timing", plant, result.supply))
+  claim result.text.starts_with(
+    report.heading(plant)
+      + report.summary("Entered timing", plant, result.supply)
+      + report.smaller_draws(turndown.of(result.supply))
+  )
   claim identical(result.supply, supply_at(plant, plant.controller.timing))
 
   rig = Rig.of(plant)
@@ -60,6 +64,16 @@ fn search_timings(plant: Plant, effort: Effort) -> Outcome {
   claim if plant.controller.search.has(plant.controller.timing) {
     supply_at(plant, plant.controller.timing).capacity.flow() <= result.supply.capacity.flow()
   }
+
+  // Each timing is followed by the warning of smaller draws at that same timing.
+  spec as_entered = supply_at(plant, plant.controller.timing)
+  claim result.text.starts_with(
+    report.heading(plant)
+      + report.summary("Entered timing", plant, as_entered)
+      + report.smaller_draws(turndown.of(as_entered))
+      + report.summary("Best timing", plant, result.supply)
+      + report.smaller_draws(turndown.of(result.supply))
+  )
 
   // Wherever the entered timing is, nobody is led away from it to less output without a warning.
   claim result.text.contains(report.entered_warning)

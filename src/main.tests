@@ -318,3 +318,15 @@ test "any output is more than none" {
   outcome = search_timings(hospital, Effort { exhaustive: false })
   expect outcome.supply.capacity.best is none and outcome.text.ends_with(report.entered_warning)
 }
+
+const dip_at_best: Str = embed "../test/cases/dip-at-best.out"
+const dip_at_entered: Str = embed "../test/cases/dip-at-entered.out"
+
+test "a warning of smaller draws is printed under the one timing that it's about" with scenarios {
+  dipping = samples.argon_hospital().controller.timing
+  (entered, best, stdout) = each((usual, dipping, dip_at_best), (dipping, usual, dip_at_entered))
+  hospital = with_timings(samples.argon_hospital(), entered, best, best)
+  with_tool(() => {
+    expect run_on("search", json.encode(hospital)) == CommandResult { exit_code: 0, stdout }
+  })
+}

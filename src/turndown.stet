@@ -23,6 +23,19 @@ fn smaller_draws(flow: Flow) -> List<Flow> {
 }
 
 pub fn of(supply: Supply) -> Turndown {
+  // A dip is a draw that really fails the floor, on this supply's own plant and timing.
+  claim if result.worst is some(dip) {
+    supply.running is some(running)
+      and settle.settle(
+        running.cycle.rig,
+        running.cycle.timing,
+        dip.flow,
+        State.cold(running.cycle.rig),
+      ) is some(cycle)
+      and identical(dip.purity, cycle.run.lowest_purity)
+      and not quote.is_pure_enough(cycle, supply.need)
+  }
+
   var found = Turndown {}
   running = supply.running else return found
   rig = running.cycle.rig
