@@ -102,7 +102,6 @@ fn search_timings(plant: Plant, effort: Effort) -> Outcome {
     + report.settled_cycle(best.supply)
     + report.aging_table(best.supply, aging.outlooks(rig, plant.aging, best.supply))
     + report.retimed_table(retimed)
-  prove text.contains(report.entered_note(entered, best.supply))
   Outcome { text, supply: best.supply }
 }
 

@@ -133,7 +133,9 @@ pub fn search_notes(search: Search) -> Text {
 pub const entered_warning: Str = "  WARNING: the entered timing is outside the search range, and gives more. Keep it, or widen the range\n"
 
 // An entered timing that's within the range is always tried, so it can't give more than the best.
-pub fn entered_note(entered: Supply, best: Supply) -> Str {
+pub fn entered_note(entered: Supply, best: Supply) -> Text {
+  claim result.contains(entered_warning) == (entered.capacity.flow() > best.capacity.flow())
+
   if entered.capacity.flow() > best.capacity.flow() { entered_warning } else { "" }
 }
 
