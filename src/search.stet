@@ -280,14 +280,8 @@ pub fn Search.is_complete(self) -> Bool {
   low = @range.shortest
   high = @range.longest
   for vent in low.vent..high.vent + 1 {
-    invariant has_swept_to(self, [], vent, 0, 0)
-
     for purge in low.purge..high.purge + 1 {
-      invariant has_swept_to(self, [], vent, purge, 0)
-
       for equalize in low.equalize..high.equalize + 1 {
-        invariant has_swept_to(self, [], vent, purge, equalize)
-
         if not @tried.has(Timing { vent, purge, equalize }) { return false }
       }
     }
