@@ -26,8 +26,14 @@ The search prints this, and then the settled cycle and the tables on aging:
       Not every timing was tried, so a better one may exist. To be sure, use --exhaustive on a narrow range
 
 It climbs from three starts: the entered timing, the best of an even grid, and the best of a grid
-that's closer at the short end. So it can miss a better timing elsewhere.
-`search --exhaustive` tries them all, at some 100 to 200 a second, and again for each age.
+that's closer at the short end. So it can miss a better timing elsewhere, and says so.
+`search --exhaustive` tries them all, at some 50 to 200 a second, and again for each age.
+
+**How often it misses.** It was tried on 100 varied plants of 3 to 8 cells, with ranges that ended
+at 120/80/20 up to 10,000 ticks a step. On at least 40 of them the floor was barely within reach,
+which is the hard case, and on 5 nothing passed. It missed once, by 0.5% (21.9 against 22.0 L/min).
+That's against a denser search from five starts, and not an exhaustive one, so a narrow peak could
+have escaped both. Missing such a peak can cost all of the output.
 
 The exit code is 0 if the demand is met today, 1 for a shortfall, 2 for a bad file or command, and 3
 if the report couldn't be written. For `search`, 0 and 1 are about the best timing in the range.
@@ -79,8 +85,13 @@ Proved:
   for that timing. No timing that was tried has more, and nor does the entered one if it's in the
   range. With `--exhaustive`, no timing in the range does. A timing's output here is the largest
   passing draw that was found for it. That there's no larger one is only tested.
-- The search at each age has the same floor, range and effort, and never does worse than keeping
-  today's best timing.
+- The report says that not every timing was tried, unless no timing in the range gives more than the
+  best. It warns if the entered timing gives more today. Where those two lines go, and that they're
+  left out otherwise, is only tested.
+- What follows each timing's summary is the check of smaller draws at that same timing, and a draw
+  that it finds to fail does fail there. Its wording is only tested.
+- The search at each age has the same floor and range, and tries every timing if today's did. It
+  never does worse than today's best timing, or than the entered one if that's in the range.
 - A cycle is given up on only after 400 half cycles.
 - Once a report has been worked out, it's printed whole, and the exit code is 1 for a shortfall and
   0 for none, or else the code is 3.
@@ -111,3 +122,6 @@ Only tested:
   smaller draws that fail.
 - The curve fit, the law of aging, reading the file and the command, and the rest of the report,
   including how its figures are rounded, and that each lands in its own row and column.
+
+The scripts in slow/ take minutes, so `stet test --scripts` leaves them out. Run each from an empty
+folder, with the built program's path in `PROGRAM`.
