@@ -1,9 +1,7 @@
 # Notes
 
 ## Open questions about the spec
-- **Should the table of timings searched again warn about my timing too?** It doesn't, since the
-  tables are to stay as they are. So an entered timing that's outside the range, and gives no more
-  than the best today, could give more than the best at some age without a word.
+None.
 
 ## Rules that must always hold
 1. No output is quoted below my purity floor, or below my pipeline's pressure, or that its cycle
@@ -14,9 +12,11 @@
 5. The model neither makes nor loses gas.
 6. The search stays within the timings that I allow, and picks the best one that it tried. It
    always tries the entered timing, at every age, if I allow that.
-7. The report never calls a timing the best without telling me if mine gives more, or if some
-   weren't tried.
+7. The report never calls a timing the best, at any age, without telling me if mine gives more, or
+   if some weren't tried.
 8. A warning of smaller draws is about the timing that it's printed under.
+9. The calibrated model is never purer than my analyzer, at any reading.
+10. With readings, every figure is for the best match, and nothing is quoted without one.
 
 ## Other rules that a user would notice
 - The floor is on the lowest purity at the outlet in the whole cycle. A draw that lets the receiver
@@ -29,7 +29,8 @@
 - The quick search needn't find the very best timing, but it climbs from several starts, at every age.
   If it happens to try every timing today, it tries them all at each age too.
 - The range is a hard limit. An entered timing outside it never wins or sets the exit code, but gets
-  a warning if its most output today is larger. "None" counts as 0, and a tie gets no warning.
+  a warning if its most output today is larger, and another for each row of the table of timings
+  searched again at whose age it is. "None" counts as 0, and a tie gets no warning.
 - Flows go in steps of 0.1 L/min, and the floor in steps of 0.01%. A finer demand or floor is refused.
 - A floor of 21% or less is refused, since plain air would meet it.
 - Purities, and the pressures beside them, are rounded down. The oxygen in each cell of a bed is
@@ -43,3 +44,13 @@
 - The aging table shows the purity if today's draw isn't cut, and marks it FAILS if it wouldn't pass.
 - An uptake curve that misses one of its points by over 10% gets a warning, and is still used.
 - Aging doesn't affect the exit code.
+- A pair of cells and working percentage matches if, at every reading and before any rounding, its
+  cycle settles, holds the pipeline's pressure, is within 0.2 bar of the reading, and is from 0 to 1
+  point less pure. The smallest largest gap in purity wins, then fewer cells, then the smaller
+  percentage.
+- With readings, ages count from them, and "uptake left" includes the working percentage.
+- With readings, an entered or best timing that no reading has gets a line straight after "Demand".
+- A `calibration` section is refused if a `least` is above its `most`, a reading is below the
+  pipeline's pressure, or there are fewer than two different draws. So is `"calibration": null`.
+- With no match there's no report, and the exit code is 2. The message blames the pressures if no
+  pair has them all, and else the purities.
