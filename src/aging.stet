@@ -1,9 +1,10 @@
 // What a plant will deliver once its granules have aged, as they do mostly by taking up moisture.
 import ./gas
 import ./model { State }
-import ./plant { Aging, Years }
+import ./plant { Aging, Flow, Years }
 import ./quote { Quote }
 import ./rig { Rig }
+import ./search { Tuned }
 import ./settle { Settled }
 import ./supply { Supply }
 
@@ -91,3 +92,6 @@ fn outlook(rig: Rig, aging: Aging, today: Supply, years: Years) -> Outlook {
 pub fn outlooks(rig: Rig, aging: Aging, today: Supply) -> List<Outlook> {
   aging.years.map(years => outlook(rig, aging, today, years))
 }
+
+// The timing searched again at some age, beside the most that the entered timing gives by then.
+pub data Retimed { years: Years, best: Tuned, entered_flow: Flow }

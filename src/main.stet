@@ -2,7 +2,7 @@
 import cli
 import io
 import system
-import ./aging
+import ./aging { Retimed }
 import ./capacity
 import ./plant { Plant, Years }
 import ./report
@@ -90,7 +90,7 @@ fn search_timings(plant: Plant, effort: Effort) -> Outcome {
   range = plant.controller.search
   entered = supply.assess(rig, plant.need, plant.controller.timing)
   best = search.tune(rig, plant.need, range, plant.controller.timing, effort.exhaustive)
-  retimed = plant.aging.years.map(years => (years, retime(rig, plant, effort, best, years)))
+  retimed = plant.aging.years.map(years => retime(rig, plant, effort, best, years))
 
   text = report.heading(plant)
     + report.summary("Entered timing", plant, entered)
@@ -105,30 +105,32 @@ fn search_timings(plant: Plant, effort: Effort) -> Outcome {
   Outcome { text, supply: best.supply }
 }
 
-fn retime(rig: Rig, plant: Plant, effort: Effort, today: Tuned, years: Years) -> Tuned {
+fn retime(rig: Rig, plant: Plant, effort: Effort, today: Tuned, years: Years) -> Retimed {
   spec aged = aging.aged(rig, plant.aging, years)
-  claim identical(result.supply, supply.assess(aged, plant.need, result.search.best))
+  claim identical(result.best.supply, supply.assess(aged, plant.need, result.best.search.best))
 
   // A new timing is never worse than keeping today's best, or than the entered one if it's allowed.
   claim if plant.controller.search.has(today.search.best) {
-    capacity.find(aged, plant.need, today.search.best).flow() <= result.supply.capacity.flow()
+    capacity.find(aged, plant.need, today.search.best).flow() <= result.best.supply.capacity.flow()
       and if plant.controller.search.has(plant.controller.timing) {
         capacity.find(aged, plant.need, plant.controller.timing).flow()
-          <= result.supply.capacity.flow()
+          <= result.best.supply.capacity.flow()
       }
   }
 
   // The report admits to untried timings only for today, so no age may have some if today has none.
-  claim if today.search.is_complete() { result.search.is_complete() }
+  claim if today.search.is_complete() { result.best.search.is_complete() }
 
   worn = aging.aged(rig, plant.aging, years)
   range = plant.controller.search
   entered = plant.controller.timing
-  is_entered_better = range.has(entered)
-    and capacity.find(worn, plant.need, entered).flow()
-      > capacity.find(worn, plant.need, today.search.best).flow()
+  entered_flow = capacity.find(worn, plant.need, entered).flow()
+  is_entered_better =
+    range.has(entered) and entered_flow > capacity.find(worn, plant.need, today.search.best).flow()
   first = if is_entered_better { entered } else { today.search.best }
-  search.tune(worn, plant.need, range, first, effort.exhaustive or today.search.is_complete())
+  best =
+    search.tune(worn, plant.need, range, first, effort.exhaustive or today.search.is_complete())
+  Retimed { years, best, entered_flow }
 }
 
 fn read_plant(file: cli.File) -> Plant { plant.parse(io.read(file.path())) }

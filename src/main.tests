@@ -235,7 +235,7 @@ test "a search on aged granules says so too, though its best timing settled" wit
 fn retimed_after(hospital: Plant, searched: timing.Range, is_exhaustive: Bool) -> Tuned {
   rig = Rig.of(hospital)
   today = search.tune(rig, hospital.need, searched, hospital.controller.timing, is_exhaustive)
-  retime(rig, hospital, Effort { exhaustive: false }, today, 1.0)
+  retime(rig, hospital, Effort { exhaustive: false }, today, 1.0).best
 }
 
 test "if every timing was tried today, so that the report has no caveat, it is at each age too" {
@@ -317,6 +317,29 @@ test "any output is more than none" {
   hospital = with_timings(samples.coarse_hospital(), usual, brief, brief)
   outcome = search_timings(hospital, Effort { exhaustive: false })
   expect outcome.supply.capacity.best is none and outcome.text.ends_with(report.entered_warning)
+}
+
+const entered_gives_more_later: Str = embed "../test/cases/entered-gives-more-later.out"
+
+test "an entered timing that only gives more on old granules gets a warning for that age"
+    with scenarios {
+  brisk = Timing { vent: 48, purge: 16, equalize: 11 }
+  var hospital = with_timings(samples.hospital(), brisk, tuned, tuned)
+  hospital.aging.years = [1.0, 5.0, 10.0]
+  with_tool(() => {
+    expect run_on("search", json.encode(hospital))
+      == CommandResult { exit_code: 0, stdout: entered_gives_more_later }
+  })
+}
+
+test "at an age too, any output is more than none, and none is no more than none" {
+  brief = Timing { vent: 1, purge: 0, equalize: 0 }
+  var hospital = with_timings(samples.coarse_hospital(), usual, brief, brief)
+  hospital.aging.years = [0.0, 100.0]
+  expect search_timings(hospital, Effort { exhaustive: false }).text.ends_with(
+    "100  none passes        none  SHORT by 500.0\n"
+      + "  WARNING: at year 0 the entered timing, which is outside the search range, gives more\n"
+  )
 }
 
 const dip_at_best: Str = embed "../test/cases/dip-at-best.out"

@@ -1,12 +1,12 @@
 // Words the results. Each flow that's shown as output is read from a Quote.
 import unicode
-import ./aging { Outlook }
+import ./aging { Outlook, Retimed }
 import ./capacity { Capacity }
 import ./gas
 import ./model { Cell }
 import ./plant { Plant, Years }
 import ./quote { Quote }
-import ./search { Search, Tuned }
+import ./search { Search }
 import ./supply { Supply }
 import ./timing { Timing }
 import ./turndown { Turndown }
@@ -215,16 +215,31 @@ pub fn aging_table(today: Supply, outlooks: [Outlook]) -> Text {
   "\nAs the granules age, at the same timing\n" + indented_table(rows, [:right, :right, :right])
 }
 
-pub fn retimed_table(ages: [(Years, Tuned)]) -> Text {
+pub fn age_warning(years: Years) -> Text {
+  "  WARNING: at year {years} the entered timing, which is outside the search range, gives more\n"
+}
+
+// As with today's warning, an entered timing that's within the range can't give more than the best.
+fn age_warnings(ages: [Retimed]) -> Text {
+  var text = ""
+  for age in ages {
+    if age.entered_flow > age.best.supply.capacity.flow() { text += age_warning(age.years) }
+  }
+
+  text
+}
+
+pub fn retimed_table(ages: [Retimed]) -> Text {
   if ages.is_empty() { return "" }
   var rows: List<List<Text>> = [["years", "best timing", "most L/min", "demand"]]
-  for (years, tuned) in ages {
-    supply = tuned.supply
-    has_unsettled = supply.unsettled() > 0 or tuned.search.unsettled() > 0
+  for age in ages {
+    supply = age.best.supply
+    has_unsettled = supply.unsettled() > 0 or age.best.search.unsettled() > 0
     timing = if supply.running is none { "none passes" } else { ticks(supply.capacity.timing) }
-    rows.push(["{years}", timing, output_cell(supply, has_unsettled), demand_cell(supply)])
+    rows.push(["{age.years}", timing, output_cell(supply, has_unsettled), demand_cell(supply)])
   }
 
   "\nAs the granules age, with the timing searched again\n"
     + indented_table(rows, [:right, :left, :right])
+    + age_warnings(ages)
 }

@@ -1,6 +1,7 @@
 import ./aging { Uncut }
 import ./rig { Rig }
 import ./samples
+import ./search { Tuned }
 
 fn supply_of(plant: Plant) -> Supply {
   supply.assess(Rig.of(plant), plant.need, plant.controller.timing)
@@ -75,7 +76,8 @@ test "no timing or flow is offered for an age at which nothing passes" {
   var hospital = samples.coarse_hospital()
   hospital.need.purity_percent = 93
   tuned = tuned_at_own_timing(hospital)
-  expect retimed_table([(5.0, tuned)]).ends_with("5  none passes        none  SHORT by 500.0\n")
+  expect retimed_table([Retimed { years: 5.0, best: tuned, entered_flow: 0 }])
+    .ends_with("5  none passes        none  SHORT by 500.0\n")
 }
 
 // One draw doesn't settle, and the demand is beyond the largest that passed.
@@ -98,7 +100,8 @@ test "a draw that's left out is mentioned, even though another passed" {
 test "an age's new timing is marked if only the demand's own cycle didn't settle" {
   tuned = tuned_at_own_timing(samples.trickle_hospital())
   expect tuned.search.unsettled() == 0
-  expect retimed_table([(5.0, tuned)]).contains("(some draws didn't settle)")
+  expect retimed_table([Retimed { years: 5.0, best: tuned, entered_flow: 0 }])
+    .contains("(some draws didn't settle)")
 }
 
 // The best line through (1, 1) and (2, 2.4) misses by 9.8%, and with (2, 2.5) by 12.2%.
@@ -118,4 +121,19 @@ test "each gas's curve gets a warning once it misses a point by over 10%" {
 
   warning = "WARNING: the curve fitted for {name} misses one of its points by 12%."
   expect heading(hospital).lines()[2..].join("\n") == if is_warned { warning } else { "" }
+}
+
+test "each row at whose age the entered timing gives more gets a warning, in the rows' order" {
+  best = tuned_at_own_timing(samples.coarse_hospital())
+  expect best.supply.capacity.flow() == 406.8
+
+  ages: List<Retimed> = [
+    Retimed { years: 7.0, best, entered_flow: 406.9 },
+    Retimed { years: 1.0, best, entered_flow: 406.8 },
+    Retimed { years: 0.5, best, entered_flow: 500 },
+    Retimed { years: 2.0, best, entered_flow: 0 },
+    Retimed { years: 7.0, best, entered_flow: 406.9 },
+  ]
+  expect retimed_table(ages)
+    .ends_with("SHORT by 93.2\n" + age_warning(7.0) + age_warning(0.5) + age_warning(7.0))
 }
