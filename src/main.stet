@@ -43,7 +43,7 @@ fn check(plant: Plant) -> Outcome {
     + report.summary("Entered timing", plant, entered)
     + report.smaller_draws(turndown.of(entered))
     + report.settled_cycle(entered)
-    + report.aging_table(entered, aging.outlooks(rig, plant.aging, entered))
+    + report.aging_table(plant, entered, aging.outlooks(rig, plant.aging, entered))
   Outcome { text, supply: entered }
 }
 
@@ -100,7 +100,7 @@ fn search_timings(plant: Plant, effort: Effort) -> Outcome {
     + report.search_notes(best.search)
     + report.entered_note(entered, best.supply)
     + report.settled_cycle(best.supply)
-    + report.aging_table(best.supply, aging.outlooks(rig, plant.aging, best.supply))
+    + report.aging_table(plant, best.supply, aging.outlooks(rig, plant.aging, best.supply))
     + report.retimed_table(retimed)
   Outcome { text, supply: best.supply }
 }

@@ -26,9 +26,20 @@ pub data Site { air_bar: AirPressure, celsius: Celsius }
 
 type VoidFraction = F64 where 0.01 <= it < 1.0, "must be at least 0.01, and below 1"
 pub type CellCount = Int where 1 <= it <= 40
+pub type WorkingPercent = Int where 1 <= it <= 100
 
 // Each of the two beds.
-pub data Beds { litres: Amount, granules_kg: Amount, void_fraction: VoidFraction, cells: CellCount }
+pub data Beds {
+  litres: Amount,
+  granules_kg: Amount,
+  void_fraction: VoidFraction,
+  cells: CellCount,
+  working_percent: WorkingPercent = 100,  // of the granules. Only a calibration sets it.
+}
+
+pub Beds is Json { skip working_percent }
+
+pub fn Beds.working_share(self) -> F64 { F64(@working_percent) / 100.0 }
 
 pub data Uptake { rate_per_second: Amount, uptake: uptake.Points }
 pub data Granules { nitrogen: Uptake, oxygen: Uptake, argon: Uptake }

@@ -52,3 +52,9 @@ test "a number that would flatter the plant by being negative is refused" {
   expect complaint("\"{field}\": {value}", "\"{field}\": -0.01") == "\"{section}.{field}\": {range}"
   expect complaint("[1, 3, 5, 10]", "[1, -0.01]").ends_with("must be from 0 to 100")
 }
+
+test "the working percentage can't be entered for the beds" {
+  expect samples.hospital().beds.working_percent == 100
+  expect complaint(`"cells": 12`, `"cells": 12, "working_percent": 90`)
+    == `"beds": line 4: the name at column 82 isn't allowed here`
+}

@@ -197,14 +197,14 @@ fn uncut_cell(outlook: Outlook) -> Text {
   "{percent(cycle.purity)}, {rounded_down(cycle.bar_gauge)} bar, {verdict}"
 }
 
-pub fn aging_table(today: Supply, outlooks: [Outlook]) -> Text {
+pub fn aging_table(plant: Plant, today: Supply, outlooks: [Outlook]) -> Text {
   if outlooks.is_empty() { return "" }
   var rows: List<List<Text>> = [["years", "uptake left", "most L/min", "demand"]]
   if today.running is some(running) { rows[0].push("if {running.flow()} L/min is still drawn") }
   for outlook in outlooks {
     var row: List<Text> = [
       "{outlook.years}",
-      "{(outlook.capacity_left * 100.0).to_fixed(0)}%",
+      "{(outlook.capacity_left * F64(plant.beds.working_percent)).to_fixed(0)}%",
       output_cell(outlook.supply, outlook.supply.unsettled() > 0),
       demand_cell(outlook.supply),
     ]

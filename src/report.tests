@@ -57,6 +57,14 @@ test "an uncut draw is marked by whether it passes, and has no figures if it did
   expect uncut_cell(Outlook { years: 1.0, capacity_left: 0.9, supply, uncut }) == cell
 }
 
+test "the uptake that's left includes the share of the granules that work" {
+  var hospital = samples.coarse_hospital()
+  hospital.beds.working_percent = 91
+  supply = supply_of(hospital)
+  outlook = Outlook { years: 1.0, capacity_left: 0.97, supply, uncut: none }
+  expect aging_table(hospital, supply, [outlook]).lines()[3].starts_with("      1          88%  ")
+}
+
 test "the schedule leaves out a step of no ticks" {
   var hospital = samples.coarse_hospital()
   hospital.controller.timing = Timing { vent: 70, purge: 0, equalize: 12 }
@@ -94,7 +102,7 @@ test "a draw that's left out is mentioned, even though another passed" {
   expect summary("Entered timing", samples.hospital(), supply)
     .ends_with("  Left out: 1 draw at which the cycle didn't settle\n")
   outlook = Outlook { years: 1.0, capacity_left: 0.9, supply, uncut: none }
-  expect aging_table(supply, [outlook]).contains("(some draws didn't settle)")
+  expect aging_table(samples.hospital(), supply, [outlook]).contains("(some draws didn't settle)")
 }
 
 test "an age's new timing is marked if only the demand's own cycle didn't settle" {

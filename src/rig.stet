@@ -29,7 +29,7 @@ pub fn Rig.of(plant: Plant) -> Rig {
   nitrogen = uptake.fit(granules.nitrogen.uptake)
   oxygen = uptake.fit(granules.oxygen.uptake)
   argon = uptake.fit(granules.argon.uptake)
-  cell_kg = beds.granules_kg / F64(beds.cells)
+  cell_kg = beds.granules_kg * beds.working_share() / F64(beds.cells)
   Rig {
     cells: beds.cells,
     cell_room: gas.moles_per_bar(beds.litres * beds.void_fraction / F64(beds.cells), kelvin),

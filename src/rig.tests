@@ -36,3 +36,10 @@ test "the rig takes each number from its own field" {
     ).is_near(1.0, 1e-9)
   }
 }
+
+test "granules that don't work count as missing, and leave no more room for gas" {
+  var worn = samples.hospital(), lighter = samples.hospital()
+  worn.beds.working_percent = 75
+  lighter.beds.granules_kg = 168.75
+  expect Rig.of(worn) == Rig.of(lighter)
+}
