@@ -8,6 +8,7 @@ import ./uptake
 // Litres a minute, measured at 0 °C and 1.01325 bar.
 pub type Flow = Decimal(1)
 pub type Percent = Decimal(2)
+pub type Bar = Decimal(2)
 
 type Amount = F64 where 0.0001 <= it <= 10_000_000.0, "must be from 0.0001 to 10000000"
 type Kv = F64 where 0.0 <= it <= 100_000.0, "must be from 0 to 100000"
@@ -59,6 +60,26 @@ pub data Aging {
   rate_loss_percent_per_year: Loss,
   years: List<Years>,  // the ages to report on, counted from when the uptake was measured
 }
+
+// The two things that a calibration works out.
+pub data Pair { cells: CellCount, working_percent: WorkingPercent }
+
+type GaugeReading = Bar where 0 <= it <= 100, "must be from 0 to 100"
+
+// The receiver's lowest purity and pressure on the real plant, at a steady draw.
+pub data Reading {
+  timing: Timing,
+  l_per_min: Demand,
+  purity_percent: Floor,
+  bar_gauge: GaugeReading,
+}
+
+type Readings = List<Reading>
+  where it.any(reading => reading.l_per_min != it[0].l_per_min), "needs two different draws or more"
+
+pub data Calibration { least: Pair, most: Pair, readings: Readings }
+  where least.cells <= most.cells and least.working_percent <= most.working_percent,
+    "has a least that's above its most"
 
 pub data Plant {
   need: Need,

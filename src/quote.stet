@@ -19,7 +19,7 @@ pub fn is_pure_enough(cycle: Settled, need: Need) -> Bool {
   cycle.run.lowest_purity * 100.0 >= F64(need.purity_percent)
 }
 
-fn holds_pressure(cycle: Settled, need: Need) -> Bool {
+pub fn holds_pressure(cycle: Settled, need: Need) -> Bool {
   cycle.run.lowest_bar >= cycle.rig.air_bar + need.bar_gauge
 }
 
