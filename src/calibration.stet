@@ -2,7 +2,7 @@
 // readings.
 import parallel
 import ./model { State }
-import ./plant { Calibration, Pair, Plant, Reading }
+import ./plant { Pair, Plant, Reading }
 import ./quote
 import ./rig { Rig }
 import ./settle { Settled }
@@ -93,8 +93,9 @@ fn best_pair(least: Pair, most: Pair, trial_of: pure fn(Pair) -> Trial) -> Pair 
   best?.pair else fail miss
 }
 
-// Returns the plant with the pair that matches the readings best.
-pub fn fit(plant: Plant, asked: Calibration) -> Plant {
+// Returns the plant with the pair that matches its readings best, or as it is if it has none.
+pub fn fit(plant: Plant) -> Plant {
+  asked = plant.calibration else return plant
   best = best_pair(asked.least, asked.most, pair => trial(with_pair(plant, pair), asked.readings))
   with_pair(plant, best)
 }

@@ -1,4 +1,4 @@
-import ./plant { Bar, Flow, Percent }
+import ./plant { Bar, Calibration, Flow, Percent }
 import ./samples
 import ./timing { Timing }
 
@@ -106,13 +106,13 @@ type Working = Int where 80 <= it <= 85
 
 test "readings from a known plant lead back to it" (cells: FewCells, working_percent: Working) {
   set_time_limit(120s)
-  hospital = samples.hill_hospital()
-  var real = copy hospital
+  var hospital = samples.hill_hospital(), real = samples.hill_hospital()
   real.beds.cells = cells
   real.beds.granules_kg = 1.1 * F64(working_percent)
   other = Timing { vent: 60, purge: 20, equalize: 25 }
   readings: List<Reading> = [usual_reading(real, 60), read_from(real, other, 120)]
-  fitted = fit(hospital, Calibration { least: pair_of(2, 80), most: pair_of(5, 85), readings })
+  hospital.calibration = Calibration { least: pair_of(2, 80), most: pair_of(5, 85), readings }
+  fitted = fit(hospital)
   expect fitted.beds == plant.Beds { ..hospital.beds, cells, working_percent }
   expect Plant { ..fitted, beds: hospital.beds } == hospital
 }

@@ -3,6 +3,7 @@ import cli
 import io
 import system
 import ./aging { Retimed }
+import ./calibration
 import ./capacity
 import ./plant { Plant, Years }
 import ./report
@@ -133,7 +134,7 @@ fn retime(rig: Rig, plant: Plant, effort: Effort, today: Tuned, years: Years) ->
   Retimed { years, best, entered_flow }
 }
 
-fn read_plant(file: cli.File) -> Plant { plant.parse(io.read(file.path())) }
+fn read_plant(file: cli.File) -> Plant { calibration.fit(plant.parse(io.read(file.path()))) }
 
 fn run(command: Command) -> Outcome {
   match command {

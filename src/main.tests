@@ -2,7 +2,8 @@
 import json
 import server/scenarios { CommandResult, run_command, write_file }
 import ./model { State }
-import ./samples
+import ./plant { Reading }
+import ./samples { calibrated_hospital, reading }
 import ./settle
 import ./timing { Timing }
 
@@ -351,5 +352,58 @@ test "a warning of smaller draws is printed under the one timing that it's about
   hospital = with_timings(samples.argon_hospital(), entered, best, best)
   with_tool(() => {
     expect run_on("search", json.encode(hospital)) == CommandResult { exit_code: 0, stdout }
+  })
+}
+
+test "readings whose pressures no pair has are refused" with scenarios {
+  readings: List<Reading> = [reading(300, 93.7, 6.3), reading(500, 92.2, 6.1)]
+  hospital = calibrated_hospital((12, 90), (13, 95), readings)
+  with_tool(() => {
+    expect run_on(each("check", "search"), json.encode(hospital)) == CommandResult {
+      exit_code: 2,
+      stderr: "oxyplant: calibration: no match for the pressures. Check the gauge, each reading's "
+        + "timing and draw, and the compressor and valves that you entered, "
+        + "or widen the range from least to most\n",
+    }
+  })
+}
+
+test "readings whose purities no pair has are refused" with scenarios {
+  readings: List<Reading> = [reading(300, 95, 5.6), reading(500, 94.5, 5.1)]
+  hospital = calibrated_hospital((12, 88), (13, 93), readings)
+  with_tool(() => {
+    expect run_on(each("check", "search"), json.encode(hospital)) == CommandResult {
+      exit_code: 2,
+      stderr: "oxyplant: calibration: no match for the purities. Check the analyzer, that each "
+        + "draw was steady, and the uptake curves that you entered, "
+        + "or widen the range from least to most\n",
+    }
+  })
+}
+
+test "readings at one draw are refused, though their timings differ" with scenarios {
+  readings: List<Reading> = [
+    reading(400, 93.1, 5.3),
+    Reading { ..reading(401, 93.9, 6.3), timing: tuned },
+  ]
+  file = json.encode(calibrated_hospital((13, 86), (14, 93), readings)).replace("401", "400")
+  with_tool(() => {
+    expect run_on("check", file) == CommandResult {
+      exit_code: 2,
+      stderr: "oxyplant: \"calibration.readings\": needs two different draws or more\n",
+    }
+  })
+}
+
+test "with readings, the whole report is for the plant that matches them" with scenarios {
+  readings: List<Reading> = [reading(300, 93.7, 5.6), reading(500, 92.2, 5.1)]
+  var hospital = calibrated_hospital((13, 90), (14, 92), readings)
+  hospital.controller.search = timing.Range { shortest: tuned, longest: tuned }
+  var by_hand = Plant { ..hospital, calibration: none }
+  by_hand.beds.cells = 13
+  by_hand.beds.granules_kg = 204.75
+  with_tool(() => {
+    command = each("check", "search")
+    expect run_on(command, json.encode(hospital)) == run_on(command, json.encode(by_hand))
   })
 }

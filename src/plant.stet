@@ -58,7 +58,8 @@ pub type Years = F64 where 0.0 <= it <= 100.0, "must be from 0 to 100"
 pub data Aging {
   capacity_loss_percent_per_year: Loss,
   rate_loss_percent_per_year: Loss,
-  years: List<Years>,  // the ages to report on, counted from when the uptake was measured
+  // the ages to report on, counted from the readings, or else from the uptake curves
+  years: List<Years>,
 }
 
 // The two things that a calibration works out.
@@ -91,9 +92,28 @@ pub data Plant {
   receiver: Receiver,
   controller: Controller,
   aging: Aging,
+  calibration: Calibration? = none,
 }
 
-pub Plant is Json
+pub Plant is Json { null_is_none = false }
+
+// The model cuts the draw below the pipeline's pressure, so it can't stand for such a reading.
+pub data LowReading { at: Int }
+
+LowReading is Shown {
+  fn text(self) -> LogLine {
+    "\"calibration.readings[{@at}].bar_gauge\": is below the pipeline's pressure, in need.bar_gauge"
+  }
+}
 
 // A misspelled name is an error, so that it can't go unnoticed.
-pub fn parse(source: [u8]) -> Plant { json.decode_strict<Plant>(source, accepts_non_finite: false) }
+pub fn parse(source: [u8]) -> Plant {
+  plant = json.decode_strict<Plant>(source, accepts_non_finite: false)
+  if plant.calibration is some(calibration) {
+    for at, reading in calibration.readings {
+      if F64(reading.bar_gauge) < plant.need.bar_gauge { fail LowReading { at } }
+    }
+  }
+
+  plant
+}

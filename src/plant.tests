@@ -58,3 +58,90 @@ test "the working percentage can't be entered for the beds" {
   expect complaint(`"cells": 12`, `"cells": 12, "working_percent": 90`)
     == `"beds": line 4: the name at column 82 isn't allowed here`
 }
+
+const good_section: Str = `
+  {"least": {"cells": 8, "working_percent": 60}, "most": {"cells": 24, "working_percent": 99},
+   "readings": [
+    {"timing": {"vent": 5, "purge": 0, "equalize": 99},
+     "l_per_min": 300, "purity_percent": 93.7, "bar_gauge": 5.6},
+    {"timing": {"vent": 50, "purge": 40, "equalize": 8},
+     "l_per_min": 500, "purity_percent": 92.2, "bar_gauge": 5.1}]}
+  `
+
+fn section_complaint(text: Str) -> Text {
+  complaint(`"aging":`, "\"calibration\": {text}, \"aging\":")
+}
+
+fn complaint_in_section(piece: Str, replacement: Str) -> Text {
+  require good_section.count(piece) == 1
+
+  section_complaint(good_section.replace(piece, replacement))
+}
+
+test "a calibration may go right up to each limit" {
+  (piece, replacement) = each(
+    (`"cells": 8`, `"cells": 1`),
+    (`"cells": 8`, `"cells": 24`),
+    (`"cells": 24`, `"cells": 40`),
+    (": 60", ": 1"),
+    (": 60", ": 99"),
+    (`"working_percent": 99`, `"working_percent": 100`),
+    (": 300", ": 499.9"),
+    ("93.7", "21.01"),
+    ("93.7", "100"),
+    ("5.6", "4.2"),
+    ("5.6", "100"),
+  )
+  expect complaint_in_section(piece, replacement) == "accepted"
+}
+
+test "a bad calibration is refused, by name" {
+  (piece, replacement, place, reason) = each(
+    (`"cells": 8`, `"cells": 0`, ".least.cells", "must be 1 to 40"),
+    (`"cells": 24`, `"cells": 41`, ".most.cells", "must be 1 to 40"),
+    (": 60", ": 0", ".least.working_percent", "must be 1 to 100"),
+    (": 60", ": 101", ".least.working_percent", "must be 1 to 100"),
+    (": 60", ": 60.5", ".least.working_percent", "must be a whole number"),
+    (`"cells": 8`, `"cells": 25`, "", "has a least that's above its most"),
+    (": 60", ": 100", "", "has a least that's above its most"),
+    (": 300", ": 500.0", ".readings", "needs two different draws or more"),
+    (": 300", ": 0", ".readings[0].l_per_min", "must be from 0.1 to 10000000"),
+    (": 300", ": 300.05", ".readings[0].l_per_min", "must have at most 1 digits after the point"),
+    (
+      "93.7",
+      "21",
+      ".readings[0].purity_percent",
+      "must be a percentage above air's 21, and at most 100",
+    ),
+    ("93.7", "93.705", ".readings[0].purity_percent", "must have at most 2 digits after the point"),
+    ("5.6", "5.605", ".readings[0].bar_gauge", "must have at most 2 digits after the point"),
+    ("5.6", "100.01", ".readings[0].bar_gauge", "must be from 0 to 100"),
+    (
+      "5.1",
+      "4.19",
+      ".readings[1].bar_gauge",
+      "is below the pipeline's pressure, in need.bar_gauge",
+    ),
+    (`, "bar_gauge": 5.1`, "", ".readings[1].bar_gauge", "is needed"),
+    (
+      `"vent": 5,`,
+      `"vent": 0,`,
+      ".readings[0].timing",
+      "vent and purge can't both be 0, or no bed would be fed",
+    ),
+  )
+  expect complaint_in_section(piece, replacement) == "\"calibration{place}\": {reason}"
+}
+
+test "a calibration with no readings, or of the wrong shape, isn't taken for none" {
+  no_readings = good_section.cut('[').0 + "[]}"
+  text = each(no_readings, "null", `{}`, "[]", "5", good_section.replace("least", "lest"))
+  expect section_complaint(text).starts_with(`"calibration`)
+}
+
+test "a reading at just the pipeline's pressure is allowed, whatever that is" {
+  for hundredths in 0..=10_000 {
+    bar = Bar.units(hundredths)
+    expect F64(bar) == json.decode<F64>("{bar}")
+  }
+}

@@ -1,5 +1,5 @@
 // Plants that several modules' tests share.
-import ./plant { Plant }
+import ./plant { Calibration, Flow, Pair, Percent, Plant, Reading }
 import ./timing { Timing }
 
 pub const hospital_file: Str = embed "../examples/district-hospital.json"
@@ -85,4 +85,22 @@ pub fn hill_hospital() -> Plant {
   hill.controller.tick_seconds = 0.4
   hill.controller.timing = Timing { vent: 55, purge: 25, equalize: 30 }
   hill
+}
+
+// A reading at the example's own timing.
+pub fn reading(l_per_min: Flow, purity_percent: Percent, bar_gauge: plant.Bar) -> Reading {
+  Reading { timing: hospital().controller.timing, l_per_min, purity_percent, bar_gauge }
+}
+
+// The example with readings and no ages. `least` and `most` are cells and working percentages.
+pub fn calibrated_hospital(least: (Int, Int), most: (Int, Int), readings: List<Reading>) -> Plant {
+  var measured = hospital()
+  measured.aging.years = []
+  measured.calibration = Calibration {
+    least: Pair { cells: least.0, working_percent: least.1 },
+    most: Pair { cells: most.0, working_percent: most.1 },
+    readings,
+  }
+
+  measured
 }
