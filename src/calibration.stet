@@ -99,3 +99,16 @@ pub fn fit(plant: Plant) -> Plant {
   best = best_pair(asked.least, asked.most, pair => trial(with_pair(plant, pair), asked.readings))
   with_pair(plant, best)
 }
+
+// The model's lowest purity and pressure beside a reading's. This is a check, not a quote.
+pub data Comparison { reading: Reading, purity: F64, bar_gauge: F64 }
+
+// Returns a comparison for each reading, on a plant that `fit` returned.
+pub fn compare(fitted: Plant) -> List<Comparison> {
+  asked = fitted.calibration else return []
+  asked.readings.map(reading => {
+    cycle = cycle_at(fitted, reading) else panic("a match settles at every reading")
+    bar_gauge = cycle.run.lowest_bar - cycle.rig.air_bar
+    Comparison { reading, purity: cycle.run.lowest_purity, bar_gauge }
+  })
+}

@@ -33,6 +33,7 @@ fn supply_at(plant: Plant, timing: Timing) -> Supply {
 fn check(plant: Plant) -> Outcome {
   claim result.text.starts_with(
     report.heading(plant)
+      + report.calibrated(plant, calibration.compare(plant))
       + report.summary("Entered timing", plant, result.supply)
       + report.smaller_draws(turndown.of(result.supply))
   )
@@ -41,6 +42,7 @@ fn check(plant: Plant) -> Outcome {
   rig = Rig.of(plant)
   entered = supply.assess(rig, plant.need, plant.controller.timing)
   text = report.heading(plant)
+    + report.calibrated(plant, calibration.compare(plant))
     + report.summary("Entered timing", plant, entered)
     + report.smaller_draws(turndown.of(entered))
     + report.settled_cycle(entered)
@@ -70,6 +72,7 @@ fn search_timings(plant: Plant, effort: Effort) -> Outcome {
   spec as_entered = supply_at(plant, plant.controller.timing)
   claim result.text.starts_with(
     report.heading(plant)
+      + report.calibrated(plant, calibration.compare(plant))
       + report.summary("Entered timing", plant, as_entered)
       + report.smaller_draws(turndown.of(as_entered))
       + report.summary("Best timing", plant, result.supply)
@@ -94,6 +97,7 @@ fn search_timings(plant: Plant, effort: Effort) -> Outcome {
   retimed = plant.aging.years.map(years => retime(rig, plant, effort, best, years))
 
   text = report.heading(plant)
+    + report.calibrated(plant, calibration.compare(plant))
     + report.summary("Entered timing", plant, entered)
     + report.smaller_draws(turndown.of(entered))
     + report.summary("Best timing", plant, best.supply)

@@ -402,8 +402,34 @@ test "with readings, the whole report is for the plant that matches them" with s
   var by_hand = Plant { ..hospital, calibration: none }
   by_hand.beds.cells = 13
   by_hand.beds.granules_kg = 204.75
+  block = "Calibrated: 13 cells, with 91% of the granules working\n"
+    + "  vent 50, purge 40, equalize 8 at 300.0 L/min: read 93.70% and 5.60 bar, model 93.61% and 5.42 bar\n"
+    + "  vent 50, purge 40, equalize 8 at 500.0 L/min: read 92.20% and 5.10 bar, model 92.15% and 4.94 bar\n"
   with_tool(() => {
     command = each("check", "search")
-    expect run_on(command, json.encode(hospital)) == run_on(command, json.encode(by_hand))
+    expected = run_on(command, json.encode(by_hand))
+    stdout = expected.stdout.replace("\nEntered", "\n{block}\nEntered")
+    expect run_on(command, json.encode(hospital)) == CommandResult { ..expected, stdout }
+  })
+}
+
+const calibrated_check: Str = embed "../test/cases/calibrated-check.out"
+const calibrated_none: Str = embed "../test/cases/calibrated-none.out"
+
+test "a calibrated report shows each reading, and counts ages from them" with scenarios {
+  readings: List<Reading> = [reading(300, 93.7, 5.6), reading(500, 92.2, 5.1)]
+  var hospital = calibrated_hospital((13, 86), (14, 93), readings)
+  hospital.aging.years = [1.0, 5.0]
+  with_tool(() => {
+    expect run_on("check", json.encode(hospital))
+      == CommandResult { exit_code: 1, stdout: calibrated_check }
+  })
+}
+
+test "readings below the floor still calibrate, and earn no quote" with scenarios {
+  readings: List<Reading> = [reading(300, 90, 6.1), reading(500, 87.3, 5.6)]
+  with_tool(() => {
+    expect run_on("check", json.encode(calibrated_hospital((8, 77), (9, 84), readings)))
+      == CommandResult { exit_code: 1, stdout: calibrated_none }
   })
 }

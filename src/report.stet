@@ -1,6 +1,7 @@
 // Words the results. Each flow that's shown as output is read from a Quote.
 import unicode
 import ./aging { Outlook, Retimed }
+import ./calibration { Comparison }
 import ./capacity { Capacity }
 import ./gas
 import ./model { Cell }
@@ -46,6 +47,20 @@ fn curve_warning(name: Str, points: uptake.Points) -> Text {
   miss = uptake.fit(points).worst_miss(points)
   if miss <= tolerable_miss { return "" }
   "WARNING: the curve fitted for {name} misses one of its points by {(miss * 100.0).to_fixed(0)}%.\n"
+}
+
+pub fn calibrated(plant: Plant, comparisons: [Comparison]) -> Text {
+  if comparisons.is_empty() { return "" }
+  var text = "\nCalibrated: {plant.beds.cells.with_noun("cell", "cells")}, "
+  text += "with {plant.beds.working_percent}% of the granules working\n"
+  for modeled in comparisons {
+    reading = modeled.reading
+    text += "  {ticks(reading.timing)} at {reading.l_per_min} L/min: "
+    text += "read {reading.purity_percent}% and {reading.bar_gauge} bar, "
+    text += "model {percent(modeled.purity)} and {rounded_down(modeled.bar_gauge)} bar\n"
+  }
+
+  text
 }
 
 fn output(quote: Quote) -> Text {

@@ -145,3 +145,12 @@ test "each row at whose age the entered timing gives more gets a warning, in the
   expect retimed_table(ages)
     .ends_with("SHORT by 93.2\n" + age_warning(7.0) + age_warning(0.5) + age_warning(7.0))
 }
+
+test "the model's figures at a reading are rounded down, and one cell isn't cells" {
+  var hospital = samples.hospital()
+  hospital.beds.cells = 1
+  modeled = Comparison { reading: samples.reading(0.1, 60, 5), purity: 0.599_99, bar_gauge: 5.199 }
+  expect calibrated(hospital, [modeled])
+    == "\nCalibrated: 1 cell, with 100% of the granules working\n"
+      + "  vent 50, purge 40, equalize 8 at 0.1 L/min: read 60.00% and 5.00 bar, model 59.99% and 5.19 bar\n"
+}
