@@ -408,7 +408,12 @@ test "with readings, the whole report is for the plant that matches them" with s
   with_tool(() => {
     command = each("check", "search")
     expected = run_on(command, json.encode(by_hand))
-    stdout = expected.stdout.replace("\nEntered", "\n{block}\nEntered")
+    stdout = expected.stdout
+      .replace("\nEntered", "\n{block}\nEntered")
+      .replace(
+        "  Timings tried",
+        "  No reading has this timing, so take one before relying on it\n  Timings tried",
+      )
     expect run_on(command, json.encode(hospital)) == CommandResult { ..expected, stdout }
   })
 }
@@ -431,5 +436,37 @@ test "readings below the floor still calibrate, and earn no quote" with scenario
   with_tool(() => {
     expect run_on("check", json.encode(calibrated_hospital((8, 77), (9, 84), readings)))
       == CommandResult { exit_code: 1, stdout: calibrated_none }
+  })
+}
+
+const calibrated_search: Str = embed "../test/cases/calibrated-search.out"
+const calibrated_elsewhere: Str = embed "../test/cases/calibrated-elsewhere.out"
+
+test "a calibrated search says that no reading has the best timing" with scenarios {
+  readings: List<Reading> = [reading(300, 93.5, 6.2), reading(500, 91.6, 5.7)]
+  var hospital = calibrated_hospital((15, 78), (16, 83), readings)
+  shortest = Timing { vent: 56, purge: 16, equalize: 11 }
+  hospital.controller.search = timing.Range { shortest, longest: Timing { ..shortest, vent: 57 } }
+  hospital.need.l_per_min = 550
+  hospital.aging.years = [3.0]
+  with_tool(() => {
+    expect run_on("search --exhaustive", json.encode(hospital))
+      == CommandResult { exit_code: 0, stdout: calibrated_search }
+  })
+}
+
+test "readings at other timings overrule the beds' cells, and leave the entered timing unread"
+    with scenarios {
+  readings: List<Reading> = [
+    Reading { ..reading(400, 93.9, 6.3), timing: tuned },
+    Reading { ..reading(700, 92, 5.8), timing: tuned },
+    reading(450, 92.8, 4.7),
+  ]
+  var hospital = calibrated_hospital((12, 91), (13, 100), readings)
+  hospital.beds.cells = 30
+  hospital.controller.timing = Timing { vent: 64, purge: 20, equalize: 10 }
+  with_tool(() => {
+    expect run_on("check", json.encode(hospital))
+      == CommandResult { exit_code: 0, stdout: calibrated_elsewhere }
   })
 }

@@ -96,12 +96,19 @@ fn verdict(supply: Supply) -> Text {
   }
 }
 
+const unread_note: Str = "  No reading has this timing, so take one before relying on it\n"
+
 pub fn summary(title: Str, plant: Plant, supply: Supply) -> Text {
   timing = supply.capacity.timing
   var text = "\n{title}: {ticks(timing)} (ticks of {seconds(plant, 1)}, "
   text += "a cycle of {seconds(plant, timing.cycle())})\n"
   text += "  Most output: {most_output(supply.capacity)}\n"
   text += "  Demand: {verdict(supply)}\n"
+  if plant.calibration is some(asked)
+      and not asked.readings.any(reading => reading.timing == timing) {
+    text += unread_note
+  }
+
   if supply.unsettled() > 0 {
     draws = supply.unsettled().with_noun("draw", "draws")
     text += "  Left out: {draws} at which the cycle didn't settle\n"

@@ -154,3 +154,22 @@ test "the model's figures at a reading are rounded down, and one cell isn't cell
     == "\nCalibrated: 1 cell, with 100% of the granules working\n"
       + "  vent 50, purge 40, equalize 8 at 0.1 L/min: read 60.00% and 5.00 bar, model 59.99% and 5.19 bar\n"
 }
+
+test "a timing is read if any one reading has all of its steps, and else that follows the demand" {
+  supply = partly_settled()
+  own = supply.capacity.timing
+  (second, is_read) = each(
+    (own, true),
+    (Timing { ..own, vent: own.vent + 1 }, false),
+    (Timing { ..own, purge: own.purge + 1 }, false),
+    (Timing { ..own, equalize: own.equalize + 1 }, false),
+  )
+  hospital = samples.calibrated_hospital((1, 1), (1, 1), [
+    plant.Reading { ..samples.reading(300, 93, 5), timing: Timing { ..own, vent: 1 } },
+    plant.Reading { ..samples.reading(500, 92, 5), timing: second },
+  ])
+  lines = summary("Entered timing", hospital, supply).lines()
+  note = if is_read { "" } else { unread_note }
+  expect lines[3].starts_with("  Demand: ")
+  expect lines[4..].join("\n") == "{note}  Left out: 1 draw at which the cycle didn't settle"
+}
