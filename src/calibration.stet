@@ -2,7 +2,7 @@
 // readings.
 import parallel
 import ./model { State }
-import ./plant { Pair, Plant, Reading }
+import ./plant { Beds, Calibration, Pair, Plant, Reading }
 import ./quote
 import ./rig { Rig }
 import ./settle { Settled }
@@ -11,6 +11,17 @@ const most_bar_apart = 0.2
 const most_points_lower = 1.0
 
 fn with_pair(take plant: Plant, pair: Pair) -> Plant {
+  claim result.beds.cells == pair.cells and result.beds.working_percent == pair.working_percent
+
+  // Nothing else changes.
+  spec had = old plant
+  claim identical(result, Plant { ..had, beds: result.beds })
+  claim identical(had.beds, Beds {
+    ..result.beds,
+    cells: had.beds.cells,
+    working_percent: had.beds.working_percent,
+  })
+
   plant.beds.cells = pair.cells
   plant.beds.working_percent = pair.working_percent
   plant
@@ -18,37 +29,103 @@ fn with_pair(take plant: Plant, pair: Pair) -> Plant {
 
 // It starts cold, so that a pair's figures don't depend on which others were tried.
 fn cycle_at(plant: Plant, reading: Reading) -> Settled? {
+  claim if result is some(cycle) {
+    identical(cycle.rig, Rig.of(plant))
+      and cycle.timing == reading.timing
+      and cycle.flow == reading.l_per_min
+  }
+
   rig = Rig.of(plant)
   settle.settle(rig, reading.timing, reading.l_per_min, State.cold(rig))
 }
 
+spec fn has_pressure(plant: Plant, reading: Reading) -> Bool {
+  cycle_at(plant, reading) is some(cycle)
+    and cycle.run.lowest_bar >= cycle.rig.air_bar + plant.need.bar_gauge
+    and (cycle.run.lowest_bar - cycle.rig.air_bar - F64(reading.bar_gauge)).abs() <= 0.2
+}
+
+// The points by which the model is less pure than the reading.
+spec fn gap_at(plant: Plant, reading: Reading) -> F64 {
+  cycle = cycle_at(plant, reading) else return F64.infinity()
+  F64(reading.purity_percent) - cycle.run.lowest_purity * 100.0
+}
+
+spec fn has_purity(plant: Plant, reading: Reading) -> Bool {
+  cycle_at(plant, reading) is some(cycle)
+    and cycle.run.lowest_purity * 100.0 <= F64(reading.purity_percent)
+    and gap_at(plant, reading) <= 1.0
+}
+
+spec fn has_pressures(plant: Plant, readings: [Reading]) -> Bool {
+  every reading in readings { has_pressure(plant, reading) }
+}
+
+spec fn is_match(plant: Plant, readings: [Reading]) -> Bool {
+  has_pressures(plant, readings) and every reading in readings { has_purity(plant, reading) }
+}
+
+spec fn largest_gap(plant: Plant, readings: [Reading]) -> F64 {
+  last = readings.last() else return 0.0
+  max(largest_gap(plant, readings[..readings.size - 1]), gap_at(plant, last))
+}
+
 // How a pair fares against all of the readings. A match has its largest gap in purity.
-type Trial = wrong_pressure | wrong_purity | matches(gap: F64)
+type Trial = wrong_pressure | wrong_purity | matches(gap: Gap)
+type Gap = F64 where 0.0 <= it <= 1.0
 
 fn trial(plant: Plant, readings: [Reading]) -> Trial {
-  var largest_gap = 0.0, has_purities = true
-  for reading in readings {
+  claim (result is not :wrong_pressure) == has_pressures(plant, readings)
+  claim (result is :matches(_)) == is_match(plant, readings)
+  claim if result is :matches(gap) { identical(gap, largest_gap(plant, readings)) }
+
+  var largest = 0.0, has_purities = true
+  for at, reading in readings {
+    invariant has_pressures(plant, readings[..at])
+    invariant has_purities == is_match(plant, readings[..at])
+    invariant 0.0 <= largest <= 1.0
+    invariant if has_purities { identical(largest, largest_gap(plant, readings[..at])) }
+
     cycle = cycle_at(plant, reading) else return :wrong_pressure
     bar_apart = (cycle.run.lowest_bar - cycle.rig.air_bar - F64(reading.bar_gauge)).abs()
     is_pressure_near = quote.holds_pressure(cycle, plant.need) and bar_apart <= most_bar_apart
     if not is_pressure_near { return :wrong_pressure }
 
     // A wrong purity doesn't end the trial, since a later reading may have a wrong pressure.
-    gap = F64(reading.purity_percent) - cycle.run.lowest_purity * 100.0
-    if 0.0 <= gap <= most_points_lower {
-      largest_gap = max(largest_gap, gap)
+    purity = cycle.run.lowest_purity * 100.0
+    gap = F64(reading.purity_percent) - purity
+    if purity <= F64(reading.purity_percent) and gap <= most_points_lower {
+      largest = max(largest, gap)
     } else {
       has_purities = false
     }
   }
 
-  if has_purities { :matches(largest_gap) } else { :wrong_purity }
+  if has_purities { :matches(largest) } else { :wrong_purity }
+}
+
+spec fn is_between(least: Pair, pair: Pair, most: Pair) -> Bool {
+  least.cells <= pair.cells <= most.cells
+    and least.working_percent <= pair.working_percent <= most.working_percent
 }
 
 fn all_pairs(least: Pair, most: Pair) -> List<Pair> {
+  claim every pair: Pair { result.has(pair) == is_between(least, pair, most) }
+
   var pairs = List<Pair>()
   for cells in least.cells..most.cells + 1 {
+    invariant every pair: Pair {
+      pairs.has(pair) == (is_between(least, pair, most) and pair.cells < cells)
+    }
+
     for working_percent in least.working_percent..most.working_percent + 1 {
+      invariant every pair: Pair {
+        pairs.has(pair)
+          == (is_between(least, pair, most)
+            and (pair.cells < cells
+              or (pair.cells == cells and pair.working_percent < working_percent)))
+      }
+
       pairs.push(Pair { cells, working_percent })
     }
   }
@@ -56,7 +133,7 @@ fn all_pairs(least: Pair, most: Pair) -> List<Pair> {
   pairs
 }
 
-data Match { pair: Pair, gap: F64 }
+data Match { pair: Pair, gap: Gap }
 
 fn Match.beats(self, other: Match) -> Bool {
   if @gap != other.gap { return @gap < other.gap }
@@ -75,11 +152,51 @@ NoMatch is Shown {
   }
 }
 
+// The smaller gap wins, then fewer cells, and then the smaller percentage.
+spec fn is_no_worse(pair: Pair, gap: F64, other: Pair, other_gap: F64) -> Bool {
+  gap < other_gap
+    or (gap == other_gap and pair.cells < other.cells)
+    or (gap == other_gap
+      and pair.cells == other.cells
+      and pair.working_percent <= other.working_percent)
+}
+
 // The gap can have several dips, so every pair is tried.
 fn best_pair(least: Pair, most: Pair, trial_of: pure fn(Pair) -> Trial) -> Pair {
+  claim if succeeds {
+    is_between(least, result, most) and trial_of(result) is :matches(gap) and every other: Pair {
+      if is_between(least, other, most) and trial_of(other) is :matches(other_gap) {
+        is_no_worse(result, gap, other, other_gap)
+      }
+    }
+  }
+
+  claim if fails {
+    every pair: Pair {
+      if is_between(least, pair, most) { trial_of(pair) is not :matches(_) }
+    }
+  }
+
+  claim (fails NoMatch.pressures) == every pair: Pair {
+    if is_between(least, pair, most) { trial_of(pair) is :wrong_pressure }
+  }
+
   pairs = all_pairs(least, most)
   var best: Match? = none, miss = NoMatch.pressures
   for at, outcome in parallel.map(pairs, trial_of) {
+    invariant match best {
+      some(leader) => is_between(least, leader.pair, most)
+        and trial_of(leader.pair) is :matches(gap)
+        and identical(gap, leader.gap)
+        and every i in 0..at {
+          if trial_of(pairs[i]) is :matches(other) {
+            is_no_worse(leader.pair, gap, pairs[i], other)
+          }
+        }
+      none => (every i in 0..at { trial_of(pairs[i]) is not :matches(_) })
+        and (miss is :pressures) == every i in 0..at { trial_of(pairs[i]) is :wrong_pressure }
+    }
+
     match outcome {
       :wrong_pressure => {}
       :wrong_purity => miss = :purities
@@ -93,8 +210,51 @@ fn best_pair(least: Pair, most: Pair, trial_of: pure fn(Pair) -> Trial) -> Pair 
   best?.pair else fail miss
 }
 
+spec fn is_best_match(plant: Plant, asked: Calibration, best: Pair) -> Bool {
+  gap = largest_gap(with_pair(plant, best), asked.readings)
+  is_between(asked.least, best, asked.most)
+    and is_match(with_pair(plant, best), asked.readings)
+    and every other: Pair {
+      if is_between(asked.least, other, asked.most)
+          and is_match(with_pair(plant, other), asked.readings) {
+        is_no_worse(best, gap, other, largest_gap(with_pair(plant, other), asked.readings))
+      }
+    }
+}
+
 // Returns the plant with the pair that matches its readings best, or as it is if it has none.
 pub fn fit(plant: Plant) -> Plant {
+  claim if plant.calibration is none { succeeds and identical(result, plant) }
+  claim if succeeds and plant.calibration is some(asked) {
+    best = Pair { cells: result.beds.cells, working_percent: result.beds.working_percent }
+    identical(result, with_pair(plant, best)) and is_best_match(plant, asked, best)
+  }
+
+  // It's refused only if no pair matches, and the pressures are blamed only if no pair has them.
+  claim if fails and plant.calibration is some(asked) {
+    every pair: Pair {
+      if is_between(asked.least, pair, asked.most) {
+        not is_match(with_pair(plant, pair), asked.readings)
+      }
+    }
+  }
+
+  claim if plant.calibration is some(asked) {
+    (fails NoMatch.pressures) == every pair: Pair {
+      if is_between(asked.least, pair, asked.most) {
+        not has_pressures(with_pair(plant, pair), asked.readings)
+      }
+    }
+  }
+
+  // The model is never purer than the analyzer.
+  claim if succeeds and plant.calibration is some(asked) {
+    every reading in asked.readings {
+      cycle_at(result, reading) is some(cycle)
+        and cycle.run.lowest_purity * 100.0 <= F64(reading.purity_percent)
+    }
+  }
+
   asked = plant.calibration else return plant
   best = best_pair(asked.least, asked.most, pair => trial(with_pair(plant, pair), asked.readings))
   with_pair(plant, best)
@@ -105,6 +265,15 @@ pub data Comparison { reading: Reading, purity: F64, bar_gauge: F64 }
 
 // Returns a comparison for each reading, on a plant that `fit` returned.
 pub fn compare(fitted: Plant) -> List<Comparison> {
+  claim if fitted.calibration is some(asked) {
+    result.size == asked.readings.size and every at, modeled in result {
+      modeled.reading == asked.readings[at]
+        and cycle_at(fitted, asked.readings[at]) is some(cycle)
+        and identical(modeled.purity, cycle.run.lowest_purity)
+        and identical(modeled.bar_gauge, cycle.run.lowest_bar - cycle.rig.air_bar)
+    }
+  }
+
   asked = fitted.calibration else return []
   asked.readings.map(reading => {
     cycle = cycle_at(fitted, reading) else panic("a match settles at every reading")

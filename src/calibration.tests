@@ -1,5 +1,6 @@
 import ./plant { Bar, Calibration, Flow, Percent }
 import ./samples
+import ./supply
 import ./timing { Timing }
 
 fn pair_of(cells: plant.CellCount, working_percent: plant.WorkingPercent) -> Pair {
@@ -115,4 +116,43 @@ test "readings from a known plant lead back to it" (cells: FewCells, working_per
   fitted = fit(hospital)
   expect fitted.beds == plant.Beds { ..hospital.beds, cells, working_percent }
   expect Plant { ..fitted, beds: hospital.beds } == hospital
+}
+
+type Kilograms = Int where 180 <= it <= 186
+type Tenths = Int where 0 <= it <= 5
+
+// The real plant lies between the pairs, and its analyzer may read low.
+test "a draw that the analyzer found to be under the floor is never quoted" (
+  cells: FewCells,
+  kg: Kilograms,
+  tenths_low: Tenths,
+  is_larger_draw: Bool,
+) {
+  set_time_limit(120s)
+  var hospital = samples.coarse_hospital(), real = samples.coarse_hospital()
+  real.beds.cells = cells
+  real.beds.granules_kg = F64(kg)
+  var readings: List<Reading> = [usual_reading(real, 200), usual_reading(real, 400)]
+  for edit reading in readings { reading.purity_percent -= Percent.units(10 * tenths_low) }
+  failed = readings[if is_larger_draw { 1 } else { 0 }]
+  hospital.need.l_per_min = failed.l_per_min
+  hospital.need.purity_percent = failed.purity_percent + 0.01
+  hospital.calibration = Calibration { least: pair_of(2, 76), most: pair_of(5, 86), readings }
+
+  // A refusal quotes nothing. With 4 cells or more the purity rises with the percentage at both
+  // draws, so true readings are matched by the percentage just below the real one.
+  fitted = fit(hospital) catch :purities {
+    expect tenths_low > 0 or cells < 4
+    return
+  }
+
+  supplied = supply.assess(Rig.of(fitted), fitted.need, fitted.controller.timing)
+  expect supplied.shortfall > 0
+}
+
+test "the smallest share of the smallest bed is tried like any other" {
+  readings: List<Reading> = [samples.reading(10, 21.5, 6.5), samples.reading(20, 21.5, 6.5)]
+  var hospital = samples.calibrated_hospital((1, 1), (1, 1), readings)
+  hospital.beds.granules_kg = 0.0001
+  expect fit(hospital).beds.working_percent == 1
 }

@@ -83,6 +83,10 @@ fn search_timings(plant: Plant, effort: Effort) -> Outcome {
   claim result.text.contains(report.entered_warning)
     or supply_at(plant, plant.controller.timing).capacity.flow() <= result.supply.capacity.flow()
 
+  // Nor at any age, for which the table's own claims say when it warns.
+  claim any retime_all(_) returned ages { result.text.ends_with(report.retimed_table(ages)) }
+  claim before retime_all(on, of, _, _) { identical(on, Rig.of(plant)) and identical(of, plant) }
+
   // No timing in the range gives more than the best, or else the report says that one may.
   claim result.text.contains(report.untried_note) or every timing: Timing {
     if plant.controller.search.has(timing) {
@@ -94,7 +98,7 @@ fn search_timings(plant: Plant, effort: Effort) -> Outcome {
   range = plant.controller.search
   entered = supply.assess(rig, plant.need, plant.controller.timing)
   best = search.tune(rig, plant.need, range, plant.controller.timing, effort.exhaustive)
-  retimed = plant.aging.years.map(years => retime(rig, plant, effort, best, years))
+  retimed = retime_all(rig, plant, effort, best)
 
   text = report.heading(plant)
     + report.calibrated(plant, calibration.compare(plant))
@@ -110,9 +114,24 @@ fn search_timings(plant: Plant, effort: Effort) -> Outcome {
   Outcome { text, supply: best.supply }
 }
 
+fn retime_all(rig: Rig, plant: Plant, effort: Effort, today: Tuned) -> List<Retimed> {
+  claim result.size == plant.aging.years.size
+  claim every at, years in plant.aging.years {
+    identical(result[at].years, years)
+      and result[at].entered_flow
+        == capacity.find(aging.aged(rig, plant.aging, years), plant.need, plant.controller.timing)
+          .flow()
+  }
+
+  plant.aging.years.map(years => retime(rig, plant, effort, today, years))
+}
+
 fn retime(rig: Rig, plant: Plant, effort: Effort, today: Tuned, years: Years) -> Retimed {
   spec aged = aging.aged(rig, plant.aging, years)
   claim identical(result.best.supply, supply.assess(aged, plant.need, result.best.search.best))
+
+  claim identical(result.years, years)
+  claim result.entered_flow == capacity.find(aged, plant.need, plant.controller.timing).flow()
 
   // A new timing is never worse than keeping today's best, or than the entered one if it's allowed.
   claim if plant.controller.search.has(today.search.best) {
@@ -141,6 +160,22 @@ fn retime(rig: Rig, plant: Plant, effort: Effort, today: Tuned, years: Years) ->
 fn read_plant(file: cli.File) -> Plant { calibration.fit(plant.parse(io.read(file.path()))) }
 
 fn run(command: Command) -> Outcome {
+  // Each report is for the plant that the file's readings were fitted to, and there's none without
+  // it.
+  claim before calibration.fit(given) {
+    last plant.parse returned parsed and identical(parsed, given)
+  }
+
+  claim before check(reported) {
+    last calibration.fit returned fitted and identical(fitted, reported)
+  }
+
+  claim before search_timings(reported, _) {
+    last calibration.fit returned fitted and identical(fitted, reported)
+  }
+
+  claim if succeeds { calibration.fit returned _ }
+
   match command {
     :check(file) => check(read_plant(file))
     :search(file, effort) => search_timings(read_plant(file), effort)

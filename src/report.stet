@@ -243,8 +243,17 @@ pub fn age_warning(years: Years) -> Text {
 
 // As with today's warning, an entered timing that's within the range can't give more than the best.
 fn age_warnings(ages: [Retimed]) -> Text {
+  claim every age in ages {
+    result.contains(age_warning(age.years)) or age.entered_flow <= age.best.supply.capacity.flow()
+  }
+
   var text = ""
-  for age in ages {
+  for at, age in ages {
+    invariant every done in ages[..at] {
+      text.contains(age_warning(done.years))
+        or done.entered_flow <= done.best.supply.capacity.flow()
+    }
+
     if age.entered_flow > age.best.supply.capacity.flow() { text += age_warning(age.years) }
   }
 
@@ -252,6 +261,10 @@ fn age_warnings(ages: [Retimed]) -> Text {
 }
 
 pub fn retimed_table(ages: [Retimed]) -> Text {
+  claim every age in ages {
+    result.contains(age_warning(age.years)) or age.entered_flow <= age.best.supply.capacity.flow()
+  }
+
   if ages.is_empty() { return "" }
   var rows: List<List<Text>> = [["years", "best timing", "most L/min", "demand"]]
   for age in ages {
