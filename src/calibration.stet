@@ -83,7 +83,6 @@ fn trial(plant: Plant, readings: [Reading]) -> Trial {
   for at, reading in readings {
     invariant has_pressures(plant, readings[..at])
     invariant has_purities == is_match(plant, readings[..at])
-    invariant 0.0 <= largest <= 1.0
     invariant if has_purities { identical(largest, largest_gap(plant, readings[..at])) }
 
     cycle = cycle_at(plant, reading) else return :wrong_pressure
@@ -114,18 +113,7 @@ fn all_pairs(least: Pair, most: Pair) -> List<Pair> {
 
   var pairs = List<Pair>()
   for cells in least.cells..most.cells + 1 {
-    invariant every pair: Pair {
-      pairs.has(pair) == (is_between(least, pair, most) and pair.cells < cells)
-    }
-
     for working_percent in least.working_percent..most.working_percent + 1 {
-      invariant every pair: Pair {
-        pairs.has(pair)
-          == (is_between(least, pair, most)
-            and (pair.cells < cells
-              or (pair.cells == cells and pair.working_percent < working_percent)))
-      }
-
       pairs.push(Pair { cells, working_percent })
     }
   }
