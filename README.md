@@ -35,13 +35,14 @@ which is the hard case, and on 5 nothing passed. It missed once, by 0.5% (21.9 a
 That's against a denser search from five starts, and not an exhaustive one, so a narrow peak could
 have escaped both. Missing such a peak can cost all of the output.
 
-The exit code is 0 if the demand is met today, 1 for a shortfall, 2 for a bad file or command, and 3
-if the report couldn't be written. For `search`, 0 and 1 are about the best timing in the range.
-If the entered timing is outside the range and gives more, there's a warning.
+The exit code is 0 if the demand is met today, 1 for a shortfall, 2 for a bad file or command or for
+readings with no match, and 3 if the report couldn't be written. For `search`, 0 and 1 are about the
+best timing in the range. If the entered timing is outside the range and gives more, today or at one
+of the ages, there's a warning.
 
 ## The plant file
 Copy [the example](examples/district-hospital.json), whose numbers are made up, and put in your own.
-Every field is required.
+Every field is required, apart from the `calibration` section.
 
 | Section | What to enter |
 |-|-|
@@ -54,10 +55,57 @@ Every field is required.
 | `receiver` | The volume of the oxygen tank. |
 | `controller` | The length of a tick, today's timing in ticks, and the range to search. One bed is fed while the other is vented and then purged, and then they're equalized. |
 | `aging` | The shares of capacity and of speed that the granules lose each year, and the ages to report on, which may be `[]`. |
+| `calibration` | Optional readings from your analyzer, as below. |
 
-**Calibrate `cells` first.** Fewer cells mean more mixing, and it matters: the example's best output
-roughly doubles from 12 cells to 40. Run `check` with today's timing and draw and a low floor, and
-choose the count whose purity matches your analyzer.
+## Calibrating it to your plant
+**Do this first.** Fewer cells mean more mixing, and one more or less moves the output by about 15%.
+Nor does a data sheet say how worn your granules are. Given readings from the real plant, `check`
+and `search` work out both.
+
+**To take a reading,** hold the timing and the draw steady until the purity stops drifting, which can
+take hours. Then watch the receiver for a few whole cycles, and note its lowest purity and its lowest
+pressure. You need two different draws or more, and it's best if they're well apart, with one near
+your demand. Any timing will do, in the search range or not, but the pressure has to stay at or above
+the pipeline's. A large draw may fall below your purity floor, so supply the patients from another
+source meanwhile. Add the readings to the plant file, with the range to try:
+
+    "calibration": {
+      "least": {"cells": 8, "working_percent": 60},
+      "most": {"cells": 24, "working_percent": 100},
+      "readings": [
+        {"timing": {"vent": 50, "purge": 40, "equalize": 8},
+         "l_per_min": 300, "purity_percent": 93.7, "bar_gauge": 5.6},
+        {"timing": {"vent": 50, "purge": 40, "equalize": 8},
+         "l_per_min": 500, "purity_percent": 92.2, "bar_gauge": 5.1}
+      ]
+    }
+
+A reading's numbers have the limits of those in `need`, with pressure in steps of 0.01 bar. On the
+example, the report then has:
+
+    Calibrated: 13 cells, with 91% of the granules working
+      vent 50, purge 40, equalize 8 at 300.0 L/min: read 93.70% and 5.60 bar, model 93.61% and 5.42 bar
+      vent 50, purge 40, equalize 8 at 500.0 L/min: read 92.20% and 5.10 bar, model 92.15% and 4.94 bar
+
+**The fit** tries every pair of a count of cells (1 to 40) and a whole percentage of `granules_kg`
+(1 to 100), from `least` to `most`. That takes seconds for the range above, and some 20 for the
+widest, or minutes if the cycles don't settle. A pair matches if, at every reading:
+- Its cycle settles, holds the pipeline's pressure, and is within 0.2 bar of the reading's pressure.
+- Its purity is no higher than the reading's, and at most 1 point lower.
+
+The match whose largest gap in purity is smallest wins. A tie goes to fewer cells, and then the
+smaller percentage. The whole report, the search and the exit code are for that pair, whatever
+`beds.cells` says. Ages count from the readings, and "uptake left" includes the percentage. If no pair
+matches, there's no report, and the message says whether the pressures or the purities were at fault.
+
+**Its limits:**
+- **Other pairs may match too,** and only the closest is shown. At least 13 match the readings above,
+  with outputs from 297.5 L/min up to the chosen pair's 401.0. More readings narrow that down.
+- **It trusts the entered compressor and valves,** and the rest of the file. A tired compressor or a
+  leaking valve may be taken for a different pair, or leave no match.
+- **Its pressure may be 0.2 bar high,** so leave that margin on the pipeline's pressure.
+- **It's only held to the readings.** At another draw or timing the model may be purer than the
+  plant. The report tells you if no reading has the entered timing, or the best one.
 
 ## The model
 Each bed is a row of well-mixed cells at one pressure, holding nitrogen, oxygen and argon. The gases
@@ -86,12 +134,19 @@ Proved:
   range. With `--exhaustive`, no timing in the range does. A timing's output here is the largest
   passing draw that was found for it. That there's no larger one is only tested.
 - The report says that not every timing was tried, unless no timing in the range gives more than the
-  best. It warns if the entered timing gives more today. Where those two lines go, and that they're
-  left out otherwise, is only tested.
+  best. It warns if the entered timing gives more today, and for each age at which it gives more than
+  that age's best. Where those lines go, and that they're left out otherwise, is only tested.
 - What follows each timing's summary is the check of smaller draws at that same timing, and a draw
   that it finds to fail does fail there. Its wording is only tested.
 - The search at each age has the same floor and range, and tries every timing if today's did. It
   never does worse than today's best timing, or than the entered one if that's in the range.
+- With readings, the report is worked out for the best match in the whole range, with nothing else in
+  the plant changed, and there's no report without one. "No match" is only said if there's none, and
+  the pressures are blamed just when no pair has them. That the model then uses that pair's cells and
+  share of the granules is only tested.
+- The calibrated model's cycle at each reading is no purer than the reading, and is the one whose
+  figures go beside it. That cycle is solved from a cold start. A quote may come from another start,
+  which on some 1,700 varied plants moved the purity by at most 0.0005 points.
 - A cycle is given up on only after 400 half cycles.
 - Once a report has been worked out, it's printed whole, and the exit code is 1 for a shortfall and
   0 for none, or else the code is 3.
@@ -120,6 +175,8 @@ Only tested:
   timing, and that purity breaks a tie. Where the purity has two peaks, a larger draw can be missed.
 - That the report mentions each draw that was left out because it didn't settle, and warns of
   smaller draws that fail.
+- That a bad `calibration` section is refused, that a timing with no reading is pointed out, and the
+  wording of the calibration's lines and messages.
 - The curve fit, the law of aging, reading the file and the command, and the rest of the report,
   including how its figures are rounded, and that each lands in its own row and column.
 
