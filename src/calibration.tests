@@ -126,7 +126,6 @@ test "a draw that the analyzer found to be under the floor is never quoted" (
   cells: FewCells,
   kg: Kilograms,
   tenths_low: Tenths,
-  is_larger_draw: Bool,
 ) {
   set_time_limit(120s)
   var hospital = samples.coarse_hospital(), real = samples.coarse_hospital()
@@ -134,10 +133,11 @@ test "a draw that the analyzer found to be under the floor is never quoted" (
   real.beds.granules_kg = F64(kg)
   var readings: List<Reading> = [usual_reading(real, 200), usual_reading(real, 400)]
   for edit reading in readings { reading.purity_percent -= Percent.units(10 * tenths_low) }
-  failed = readings[if is_larger_draw { 1 } else { 0 }]
-  hospital.need.l_per_min = failed.l_per_min
-  hospital.need.purity_percent = failed.purity_percent + 0.01
-  hospital.calibration = Calibration { least: pair_of(2, 76), most: pair_of(5, 86), readings }
+  hospital.calibration = Calibration {
+    least: pair_of(cells, 76),
+    most: pair_of(cells, 86),
+    readings,
+  }
 
   // A refusal quotes nothing. With 4 cells or more the purity rises with the percentage at both
   // draws, so true readings are matched by the percentage just below the real one.
@@ -146,8 +146,11 @@ test "a draw that the analyzer found to be under the floor is never quoted" (
     return
   }
 
-  supplied = supply.assess(Rig.of(fitted), fitted.need, fitted.controller.timing)
-  expect supplied.shortfall > 0
+  for failed in readings {
+    floor = failed.purity_percent + 0.01
+    need = plant.Need { ..fitted.need, l_per_min: failed.l_per_min, purity_percent: floor }
+    expect supply.assess(Rig.of(fitted), need, failed.timing).shortfall > 0
+  }
 }
 
 test "the smallest share of the smallest bed is tried like any other" {
