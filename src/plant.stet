@@ -82,6 +82,9 @@ pub data Calibration { least: Pair, most: Pair, readings: Readings }
   where least.cells <= most.cells and least.working_percent <= most.working_percent,
     "has a least that's above its most"
 
+// The outlet's flowmeter, which has a mark at each whole multiple of this flow.
+pub data Flowmeter { l_per_min_per_mark: Demand }
+
 pub data Plant {
   need: Need,
   site: Site,
