@@ -470,3 +470,101 @@ test "readings at other timings overrule the beds' cells, and leave the entered 
       == CommandResult { exit_code: 0, stdout: calibrated_elsewhere }
   })
 }
+
+// The example with a flowmeter, and no ages.
+fn metered_hospital(l_per_min_per_mark: plant.Flow) -> Plant {
+  var hospital = samples.hospital()
+  hospital.aging.years = []
+  hospital.flowmeter = plant.Flowmeter { l_per_min_per_mark }
+  hospital
+}
+
+fn expect_report(command: Str, hospital: Plant, exit_code: u8, stdout: Str) {
+  with_tool(() => {
+    expect run_on(command, json.encode(hospital)) == CommandResult { exit_code, stdout }
+  })
+}
+
+const mark_check: Str = embed "../test/cases/mark-check.out"
+const mark_halfway: Str = embed "../test/cases/mark-halfway.out"
+const mark_both_timings: Str = embed "../test/cases/mark-both-timings.out"
+const mark_calibrated: Str = embed "../test/cases/mark-calibrated.out"
+const mark_dip: Str = embed "../test/cases/mark-dip.out"
+const mark_too_coarse: Str = embed "../test/cases/mark-too-coarse.out"
+const mark_no_output: Str = embed "../test/cases/mark-no-output.out"
+
+test "a shortfall comes with the mark to set on the flowmeter" with scenarios {
+  var hospital = metered_hospital(50)
+  hospital.aging.years = [1.0, 5.0]
+  expect_report("check", hospital, 1, mark_check)
+}
+
+test "halfway between two marks, the lower is given" with scenarios {
+  var hospital = metered_hospital(10)
+  hospital.controller.timing = Timing { vent: 64, purge: 40, equalize: 10 }
+  expect_report("check", hospital, 1, mark_halfway)
+}
+
+test "each timing that's short gets its own mark" with scenarios {
+  shortest = Timing { ..tuned, vent: 60 }
+  var hospital = with_timings(metered_hospital(12.5), usual, shortest, Timing { ..tuned, vent: 61 })
+  hospital.need.l_per_min = 650.5
+  hospital.aging.years = [3.0]
+  expect_report("search --exhaustive", hospital, 1, mark_both_timings)
+}
+
+test "a mark is for the calibrated plant, and follows the note on readings" with scenarios {
+  readings: List<Reading> = [reading(300, 93.7, 5.6), reading(500, 92.2, 5.1)]
+  entered = Timing { vent: 54, purge: 36, equalize: 8 }
+  only = Timing { vent: 60, purge: 16, equalize: 11 }
+  var hospital =
+    with_timings(calibrated_hospital((13, 90), (13, 92), readings), entered, only, only)
+  hospital.flowmeter = plant.Flowmeter { l_per_min_per_mark: 25 }
+  expect_report("search", hospital, 0, mark_calibrated)
+}
+
+test "a mark comes before the warning of smaller draws" with scenarios {
+  var hospital = metered_hospital(70)
+  hospital.need.l_per_min = 900
+  hospital.need.purity_percent = 95
+  hospital.beds.cells = 40
+  hospital.controller.timing = tuned
+  expect_report("check", hospital, 1, mark_dip)
+}
+
+test "no mark will do if the nearest is 0, or is the first and fails" with scenarios {
+  expect_report("check", metered_hospital(each<plant.Flow>(1000, 450)), 1, mark_too_coarse)
+}
+
+test "a timing with no output gets no mark" with scenarios {
+  var hospital = metered_hospital(50)
+  hospital.need.purity_percent = 99
+  expect_report("check", hospital, 1, mark_no_output)
+}
+
+test "nobody is told to set a nearest mark that fails the floor" {
+  expect check(metered_hospital(60)).text.contains(
+    "Draw no more than 416.2 L/min\n"
+      + "  Flowmeter: set 360.0 L/min at 93.34% oxygen and 4.78 bar gauge, which is 140.0 L/min short\n"
+  )
+}
+
+test "a demand that's met gets no mark, even if it's only just met, or by venting a surplus" {
+  (sample, demand) =
+    each<(Plant, plant.Flow)>((samples.coarse_hospital(), 406.8), (samples.argon_hospital(), 10))
+  var hospital = sample
+  hospital.need.l_per_min = demand
+  hospital.aging.years = []
+  text = check(Plant { ..hospital, flowmeter: plant.Flowmeter { l_per_min_per_mark: 3 } }).text
+  expect text.contains("Demand: met") and text == check(hospital).text
+}
+
+test "a bad flowmeter exits with 2, and prints no report" with scenarios {
+  file = samples.hospital_file_with(`"aging":`, `"flowmeter": {"l_per_min_per_mark": 0}, "aging":`)
+  with_tool(() => {
+    expect run_on(each("check", "search"), file) == CommandResult {
+      exit_code: 2,
+      stderr: "oxyplant: \"flowmeter.l_per_min_per_mark\": must be from 0.1 to 10000000\n",
+    }
+  })
+}

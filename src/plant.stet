@@ -96,6 +96,7 @@ pub data Plant {
   controller: Controller,
   aging: Aging,
   calibration: Calibration? = none,
+  flowmeter: Flowmeter? = none,
 }
 
 pub Plant is Json { null_is_none = false }

@@ -145,3 +145,26 @@ test "a reading at just the pipeline's pressure is allowed, whatever that is" {
     expect F64(bar) == json.decode<F64>("{bar}")
   }
 }
+
+fn flowmeter_complaint(text: Str) -> Text {
+  complaint(`"aging":`, "\"flowmeter\": {text}, \"aging\":")
+}
+
+test "a flowmeter's marks have the limits of the demand" {
+  (spacing, is_allowed) = each(
+    ("0.1", true),
+    ("10000000", true),
+    ("0", false),
+    ("-50", false),
+    ("12.55", false),
+    ("10000000.1", false),
+    ("null", false),
+  )
+  answer = flowmeter_complaint("\{\"l_per_min_per_mark\": {spacing}}")
+  expect if is_allowed { answer == "accepted" } else { answer.starts_with(`"flowmeter.l_per_min`) }
+}
+
+test "a flowmeter of the wrong shape isn't taken for none" {
+  text = each("null", `{}`, "[]", "50", `{"l_per_min_per_mark": 50, "marks": 9}`)
+  expect flowmeter_complaint(text).starts_with(`"flowmeter`)
+}

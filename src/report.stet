@@ -3,6 +3,7 @@ import unicode
 import ./aging { Outlook, Retimed }
 import ./calibration { Comparison }
 import ./capacity { Capacity }
+import ./flowmeter
 import ./gas
 import ./model { Cell }
 import ./plant { Plant, Years }
@@ -98,6 +99,11 @@ fn verdict(supply: Supply) -> Text {
 
 const unread_note: Str = "  No reading has this timing, so take one before relying on it\n"
 
+fn mark_line(mark: Quote?) -> Text {
+  quote = mark else return "  Flowmeter: no mark will do, so use a finer meter\n"
+  "  Flowmeter: set {output(quote)}, which is {quote.need.l_per_min - quote.flow()} L/min short\n"
+}
+
 pub fn summary(title: Str, plant: Plant, supply: Supply) -> Text {
   timing = supply.capacity.timing
   var text = "\n{title}: {ticks(timing)} (ticks of {seconds(plant, 1)}, "
@@ -107,6 +113,12 @@ pub fn summary(title: Str, plant: Plant, supply: Supply) -> Text {
   if plant.calibration is some(asked)
       and not asked.readings.any(reading => reading.timing == timing) {
     text += unread_note
+  }
+
+  if plant.flowmeter is some(meter)
+      and supply.shortfall > 0
+      and supply.capacity.best is some(most) {
+    text += mark_line(flowmeter.mark_to_set(meter, most))
   }
 
   if supply.unsettled() > 0 {

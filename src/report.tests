@@ -173,3 +173,13 @@ test "a timing is read if any one reading has all of its steps, and else that fo
   expect lines[3].starts_with("  Demand: ")
   expect lines[4..].join("\n") == "{note}  Left out: 1 draw at which the cycle didn't settle"
 }
+
+test "a mark comes between the demand and the draws that were left out" {
+  var hospital = samples.hospital()
+  hospital.flowmeter = plant.Flowmeter { l_per_min_per_mark: 100 }
+  expect summary("Entered timing", hospital, partly_settled()).ends_with(
+    "Draw no more than 567.4 L/min\n"
+      + "  Flowmeter: set 500.0 L/min at 30.77% oxygen and 6.49 bar gauge, which is 4500.0 L/min short\n"
+      + "  Left out: 1 draw at which the cycle didn't settle\n"
+  )
+}
