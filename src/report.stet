@@ -100,11 +100,28 @@ fn verdict(supply: Supply) -> Text {
 const unread_note: Str = "  No reading has this timing, so take one before relying on it\n"
 
 fn mark_line(mark: Quote?) -> Text {
+  claim if mark is some(quote) {
+    result.starts_with("  Flowmeter: set {output(quote)}")
+      and result.ends_with("which is {quote.need.l_per_min - quote.cycle.flow} L/min short\n")
+  }
+
   quote = mark else return "  Flowmeter: no mark will do, so use a finer meter\n"
   "  Flowmeter: set {output(quote)}, which is {quote.need.l_per_min - quote.flow()} L/min short\n"
 }
 
 pub fn summary(title: Str, plant: Plant, supply: Supply) -> Text {
+  // A limit on the draw comes with the mark for this very timing's most output.
+  claim if plant.flowmeter is some(meter)
+      and supply.capacity.best is some(most)
+      and most.cycle.flow < supply.need.l_per_min {
+    result.contains(mark_line(flowmeter.mark_to_set(meter, most)))
+  }
+
+  // Nothing else does, or spends any time on one.
+  claim if plant.flowmeter is none or supply.capacity.best is none or supply.shortfall == 0 {
+    flowmeter.mark_to_set never called and mark_line never called
+  }
+
   timing = supply.capacity.timing
   var text = "\n{title}: {ticks(timing)} (ticks of {seconds(plant, 1)}, "
   text += "a cycle of {seconds(plant, timing.cycle())})\n"
@@ -118,7 +135,9 @@ pub fn summary(title: Str, plant: Plant, supply: Supply) -> Text {
   if plant.flowmeter is some(meter)
       and supply.shortfall > 0
       and supply.capacity.best is some(most) {
-    text += mark_line(flowmeter.mark_to_set(meter, most))
+    line = mark_line(flowmeter.mark_to_set(meter, most))
+    text += line
+    prove text.contains(line)
   }
 
   if supply.unsettled() > 0 {
