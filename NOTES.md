@@ -6,7 +6,8 @@
   one below it be, as argon builds up. Rule 1 comes first, so the report gives the next mark down
   that passes: for 416.2 L/min and a mark every 60, that's 360 and not 420. Is that what you want?
 - **Should a mark above "Draw no more than" ever be given?** Where the purity has two peaks, the most
-  output can miss the second, and the nearest mark can be on it. That mark passes, so it's given as
+  output can miss the second, and the nearest mark can be on it. A mark that's just above the most
+  output can also scrape through, within the solver's tolerance. Such a mark passes, so it's given as
   the ticket asks, though it's above the limit in the line before.
 
 ## Rules that must always hold

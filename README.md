@@ -42,7 +42,7 @@ of the ages, there's a warning.
 
 ## The plant file
 Copy [the example](examples/district-hospital.json), whose numbers are made up, and put in your own.
-Every field is required, apart from the `calibration` section.
+Every field is required, apart from the `calibration` and `flowmeter` sections.
 
 | Section | What to enter |
 |-|-|
@@ -56,6 +56,29 @@ Every field is required, apart from the `calibration` section.
 | `controller` | The length of a tick, today's timing in ticks, and the range to search. One bed is fed while the other is vented and then purged, and then they're equalized. |
 | `aging` | The shares of capacity and of speed that the granules lose each year, and the ages to report on, which may be `[]`. |
 | `calibration` | Optional readings from your analyzer, as below. |
+| `flowmeter` | Optionally, how far apart the marks on the outlet's flowmeter are, as below. |
+
+## Setting your flowmeter
+When the plant is short, nobody can set a draw of just 416.2 L/min. To be told which mark to use, add
+the spacing of your marks, which has the same limits as the demand:
+
+    "flowmeter": {"l_per_min_per_mark": 50}
+
+In `check` and `search`, each "Draw no more than" then gets one more line:
+
+    Demand: SHORTFALL of 83.8 L/min. Draw no more than 416.2 L/min
+    Flowmeter: set 400.0 L/min at 93.10% oxygen and 4.69 bar gauge, which is 100.0 L/min short
+
+The purity and pressure are the lowest in the cycle at that mark. The last figure is the demand less
+the mark, to make up from cylinders. The rest of the report doesn't change.
+
+It's the mark that's nearest to the most output, or the lower of two as near, **but only if it's safe
+to set.** If its own cycle fails your floor or your pipeline's pressure, or doesn't settle, or it isn't
+below the demand, you get the next mark down that passes. So with a mark every 60 L/min the example
+gives 360, since 420 is below the floor. A mark above the most output passes only where that figure
+missed a larger draw, which is rare. If the nearest mark is 0, or none from there down passes, it says:
+
+    Flowmeter: no mark will do, so use a finer meter
 
 ## Calibrating it to your plant
 **Do this first.** Fewer cells mean more mixing, and one more or less moves the output by about 15%.
@@ -147,6 +170,12 @@ Proved:
 - The calibrated model's cycle at each reading is no purer than the reading, and is the one whose
   figures go beside it. That cycle is solved from a cold start. A quote may come from another start,
   which on some 1,700 varied plants moved the purity by at most 0.0005 points.
+- With a flowmeter, each timing that's short and has some output gets a mark's line, and no other
+  does. The flow to set is one of your marks, and comes from a quote for that very flow, plant and
+  timing, at your floor and pressure. It's the highest mark, up to the nearest, that passes and is
+  below the demand, and there's none only if no such mark does. The last figure is the demand less
+  the mark. Without the section, no mark is solved for. The line's place and wording, and that it
+  shows that quote's purity and pressure, are only tested.
 - A cycle is given up on only after 400 half cycles.
 - Once a report has been worked out, it's printed whole, and the exit code is 1 for a shortfall and
   0 for none, or else the code is 3.
@@ -161,7 +190,8 @@ Checked on every run, with proofs that a quote can't be made without the check:
 
 A quote is for a steady draw of just that flow. A smaller one is usually purer, but not if argon
 builds up. So the report tries 0.1 L/min and each tenth of the flow that it advises, and warns if one
-fails the floor. It doesn't try the draws between those, or any on aged granules.
+fails the floor. It doesn't try the draws between those, or any on aged granules. Those are tenths of
+the flow in the "Demand" line, and not of a flowmeter's mark.
 
 Only tested:
 - The model, which supplies those amounts, purities and pressures. It's compared with a separate,
@@ -174,9 +204,9 @@ Only tested:
 - That a cycle settles at all, that the largest draw is found, that the quick search finds the best
   timing, and that purity breaks a tie. Where the purity has two peaks, a larger draw can be missed.
 - That the report mentions each draw that was left out because it didn't settle, and warns of
-  smaller draws that fail.
-- That a bad `calibration` section is refused, that a timing with no reading is pointed out, and the
-  wording of the calibration's lines and messages.
+  smaller draws that fail. A flowmeter's mark that didn't settle is passed over without a mention.
+- That a bad `calibration` or `flowmeter` section is refused, that a timing with no reading is
+  pointed out, and the wording of the calibration's lines and messages.
 - The curve fit, the law of aging, reading the file and the command, and the rest of the report,
   including how its figures are rounded, and that each lands in its own row and column.
 
