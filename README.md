@@ -138,44 +138,49 @@ the hospital draws steadily. The model leaves out heat, moisture, leaks, the pre
 bed, and any air tank, so the compressor idles during equalization.
 
 ## What's proved, checked and tested
+A draw *passes* if its cycle settles, delivers that flow, and meets your floor and your pipeline's
+pressure. A timing's *output* is the largest passing draw that was found for it.
+
 The proofs are about the model's figures, and about runs that finish. None says that the model is
-true to a real plant, or that the program can't panic.
+true to a real plant, or that the program can't panic. Two jobs are only tested, for every rule below:
+- **Turning your file into the model,** including its units and the aging of the granules.
+- **Putting the answers into the report.** The proofs cover how a figure or a verdict is worked out,
+  but mostly not that it's printed, or in the right line. That includes the flows after "Most
+  output", "Draw no more than" and "Flowmeter: set", and the purity and pressure beside them.
 
 Proved:
-- The shortfall is exactly the demand beyond the quoted output. The rest of the demand is covered by
-  a cycle that passed for that plant and timing, at the hospital's own floor and pressure.
-- There's no shortfall if the demand's own cycle passes. It's tried unless the compressor takes in
-  too little oxygen for it, and working that out is only tested.
-- The report's verdicts say plainly "met" only if a cycle passed at just the demand, and give any
-  shortfall in full. The aging table says "passes" only of a draw that could be quoted at that age,
-  and never fails the draw that it gives as the most for that age.
-- In the printed schedule, steps last the whole ticks that were asked for, each bed does what the
-  other did exactly half a cycle earlier, and the beds are never fed together. That the model runs
-  its steps for those ticks is only tested.
-- The output reported for the best timing is the one that won the search, and is what `check` finds
-  for that timing. No timing that was tried has more, and nor does the entered one if it's in the
-  range. With `--exhaustive`, no timing in the range does. A timing's output here is the largest
-  passing draw that was found for it. That there's no larger one is only tested.
-- The report says that not every timing was tried, unless no timing in the range gives more than the
-  best. It warns if the entered timing gives more today, and for each age at which it gives more than
-  that age's best. Where those lines go, and that they're left out otherwise, is only tested.
-- What follows each timing's summary is the check of smaller draws at that same timing, and a draw
-  that it finds to fail does fail there. Its wording is only tested.
+- The shortfall is exactly the demand beyond the output. The rest of the demand is covered by a draw
+  that passes for that plant and timing.
+- There's no shortfall if a draw of just the demand passes. That draw is tried unless the compressor
+  takes in too little oxygen for it, and working that out is only tested.
+- A verdict is a plain "met" only if a draw of just the demand passes, and gives any shortfall in
+  full.
+- At each age, today's draw is marked "passes" only if it does. It's never marked "FAILS" if it's
+  that age's output.
+- In the schedule, steps last the whole ticks that were asked for, each bed does what the other did
+  exactly half a cycle earlier, and the beds are never fed together. That the model runs its steps
+  for those ticks is only tested.
+- The best timing's output is the one that won the search, and is what `check` finds for that timing.
+  No timing that was tried has more, and nor does the entered one if it's in the range. With
+  `--exhaustive`, no timing in the range does.
+- If a timing in the range has more output than the best, the report says that not every timing was
+  tried. It warns if the entered timing has more, today or at any of the ages. That those lines are
+  left out otherwise is only tested.
+- Smaller draws are checked at the timing that they're printed under, and one that's found to fail
+  the floor does fail it. Finding them is only tested.
 - The search at each age has the same floor and range, and tries every timing if today's did. It
   never does worse than today's best timing, or than the entered one if that's in the range.
 - With readings, the report is worked out for the best match in the whole range, with nothing else in
-  the plant changed, and there's no report without one. "No match" is only said if there's none, and
-  the pressures are blamed just when no pair has them. That the model then uses that pair's cells and
-  share of the granules is only tested.
-- The calibrated model's cycle at each reading is no purer than the reading, and is the one whose
-  figures go beside it. That cycle is solved from a cold start. A quote may come from another start,
-  which on some 1,700 varied plants moved the purity by at most 0.0005 points.
-- With a flowmeter, each timing that's short and has some output gets a mark's line, and no other
-  does. The flow to set is one of your marks, and comes from a quote for that very flow, plant and
-  timing, at your floor and pressure. It's the highest mark, up to the nearest, that passes and is
-  below the demand, and there's none only if no such mark does. The last figure is the demand less
-  the mark. Without the section, no mark is solved for. The line's place and wording, and that it
-  shows that quote's purity and pressure, are only tested.
+  the plant changed. It's refused just when there's no match, and the pressures are blamed just when
+  no pair has them.
+- At each reading, the calibrated model is no purer than your analyzer. That cycle is solved from a
+  cold start. A quote may come from another start, which on some 1,700 varied plants moved the purity
+  by at most 0.0005 points.
+- With a flowmeter, the entered or best timing gets a mark's line just when it's short and has some
+  output. Without the section, no mark is solved for.
+- The mark that's chosen is one of yours, and passes at that very flow, plant and timing. It's the
+  highest, up to the nearest, that passes and is below the demand, and there's none only if no mark
+  is like that. The line's last figure is the demand less the mark.
 - A cycle is given up on only after 400 half cycles.
 - Once a report has been worked out, it's printed whole, and the exit code is 1 for a shortfall and
   0 for none, or else the code is 3.
@@ -199,16 +204,18 @@ Only tested:
   granules. It conserves each gas on generated plants, and generated plants that are left running
   keep to their quotes. It hasn't been compared with a real plant.
 - That its time steps are fine enough. On 400 varied plants, much finer ones moved the purity by up
-  to 0.4 points, either way. The output was within 2% on nine plants in ten, and at worst 6% too
-  high or 27% too low. So leave a margin on the floor.
+  to 0.4 points, either way, and the output was within 2% on nine plants in ten. But where the floor
+  is barely within reach, a tenth of a point can cost much or all of the output. Of another 400
+  plants, 15 were quoted over 6% too high, one of them 39.4 L/min for 17.8. So leave a margin on the
+  floor.
 - That a cycle settles at all, that the largest draw is found, that the quick search finds the best
-  timing, and that purity breaks a tie. Where the purity has two peaks, a larger draw can be missed.
+  timing, and that purity breaks a tie. Where the purity has two peaks, a larger draw can be missed,
+  so a demand that venting a surplus would meet can be shown as short.
 - That the report mentions each draw that was left out because it didn't settle, and warns of
   smaller draws that fail. A flowmeter's mark that didn't settle is passed over without a mention.
-- That a bad `calibration` or `flowmeter` section is refused, that a timing with no reading is
-  pointed out, and the wording of the calibration's lines and messages.
-- The curve fit, the law of aging, reading the file and the command, and the rest of the report,
-  including how its figures are rounded, and that each lands in its own row and column.
+- That a bad `calibration` or `flowmeter` section is refused, and that a timing with no reading is
+  pointed out.
+- The curve fit, reading the file and the command, and the report's wording and rounding.
 
 The scripts in slow/ take minutes, so `stet test --scripts` leaves them out. Run each from an empty
 folder, with the built program's path in `PROGRAM`.
