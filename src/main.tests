@@ -568,3 +568,25 @@ test "a bad flowmeter exits with 2, and prints no report" with scenarios {
     }
   })
 }
+
+// Its gauge is down to the pipeline's pressure at 500 L/min, where the best match has 4.47 bar.
+fn sagging_hospital() -> Plant {
+  readings: List<Reading> = [reading(300, 93.65, 4.8), reading(500, 92.36, 4.3)]
+  var hospital = calibrated_hospital((10, 97), (12, 100), readings)
+  hospital.need = plant.Need { l_per_min: 540, purity_percent: 90, bar_gauge: 4.3 }
+  hospital
+}
+
+const gauge_check: Str = embed "../test/cases/gauge-check.out"
+const gauge_search: Str = embed "../test/cases/gauge-search.out"
+
+test "a demand isn't met on pressure that the gauge didn't read" with scenarios {
+  expect_report("check", sagging_hospital(), 1, gauge_check)
+}
+
+test "nor is that pressure counted on by a search, a mark or an age" with scenarios {
+  var hospital = with_timings(sagging_hospital(), usual, usual, Timing { ..usual, vent: 52 })
+  hospital.aging.years = [2.0]
+  hospital.flowmeter = plant.Flowmeter { l_per_min_per_mark: 50 }
+  expect_report("search --exhaustive", hospital, 0, gauge_search)
+}
