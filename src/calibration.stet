@@ -243,6 +243,19 @@ pub fn fit(plant: Plant) -> Plant {
     }
   }
 
+  // Any cycle that can be quoted clears the pipeline's pressure by as much as the model is above
+  // any reading's.
+  claim if succeeds and plant.calibration is some(asked) {
+    every reading in asked.readings {
+      cycle_at(result, reading) is some(modeled) and every cycle: Settled {
+        overstated = modeled.run.lowest_bar - modeled.rig.air_bar - F64(reading.bar_gauge)
+        if quote.is_good_enough(cycle, result.need) {
+          cycle.run.lowest_bar - cycle.rig.air_bar - plant.need.bar_gauge >= overstated
+        }
+      }
+    }
+  }
+
   asked = plant.calibration else return plant
   best = best_pair(asked.least, asked.most, pair => trial(with_pair(plant, pair), asked.readings))
   with_pair(plant, best)

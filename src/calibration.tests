@@ -153,6 +153,26 @@ test "a draw that the analyzer found to be under the floor is never quoted" (
   }
 }
 
+type Hundredths = Int where 0 <= it <= 19
+
+test "no draw is quoted beyond one at which the gauge was down to the pipeline's pressure" (
+  cells: FewCells,
+  hundredths_low: [Hundredths; 2],
+) {
+  set_time_limit(120s)
+  var hospital = samples.coarse_hospital()
+  hospital.beds.cells = cells
+  var readings: List<Reading> = [usual_reading(hospital, 200), usual_reading(hospital, 400)]
+  for at, edit reading in readings { reading.bar_gauge -= Bar.units(hundredths_low[at] + 1) }
+  hospital.need.purity_percent = 50
+  hospital.need.bar_gauge = F64(readings[1].bar_gauge)
+  only = pair_of(cells, 100)
+  hospital.calibration = Calibration { least: only, most: only, readings }
+  fitted = fit(hospital)
+  most = supply.assess(Rig.of(fitted), fitted.need, fitted.controller.timing).capacity.flow()
+  expect 300 < most <= 400
+}
+
 test "the smallest share of the smallest bed is tried like any other" {
   readings: List<Reading> = [samples.reading(10, 21.5, 6.5), samples.reading(20, 21.5, 6.5)]
   var hospital = samples.calibrated_hospital((1, 1), (1, 1), readings)
