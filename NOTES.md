@@ -27,6 +27,8 @@
 11. The flow that I'm told to set is one of my marks, and the figures beside it are for that very
     flow, at the timing that it's printed under.
 12. A file without a `flowmeter` section keeps its answers and its speed.
+13. With readings, every quote clears my pipeline's pressure by as much as the model overstates any
+    reading.
 
 ## Other rules that a user would notice
 - The floor is on the lowest purity at the outlet in the whole cycle. A draw that lets the receiver
@@ -58,6 +60,8 @@
   cycle settles, holds the pipeline's pressure, is within 0.2 bar of the reading, and is from 0 to 1
   point less pure. The smallest largest gap in purity wins, then fewer cells, then the smaller
   percentage.
+- The spare pressure counts as a higher pipeline in all but the fit and the "Need" line. So a failing
+  draw is cut from that higher pressure down, which shows in a "FAILS" row and in the nearest cycle.
 - With readings, ages count from them, and "uptake left" includes the working percentage.
 - With readings, an entered or best timing that no reading has gets a line straight after "Demand".
 - A `calibration` section is refused if a `least` is above its `most`, a reading is below the

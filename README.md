@@ -121,14 +121,20 @@ smaller percentage. The whole report, the search and the exit code are for that 
 `beds.cells` says. Ages count from the readings, and "uptake left" includes the percentage. If no pair
 matches, there's no report, and the message says whether the pressures or the purities were at fault.
 
+**If the model's pressure is above a reading's,** the largest such gap is rounded up to 0.01 bar. Every
+quote, search, mark and age then treats your pipeline's pressure as that much higher. The pair stays
+the same, the printed pressures are still the model's own, and this follows the readings:
+
+    The model is up to 0.18 bar above a reading, so every draw must hold that much above the pipeline's pressure
+
 **Its limits:**
 - **Other pairs may match too,** and only the closest is shown. At least 13 match the readings above,
   with outputs from 297.5 L/min up to the chosen pair's 401.0. More readings narrow that down.
 - **It trusts the entered compressor and valves,** and the rest of the file. A tired compressor or a
   leaking valve may be taken for a different pair, or leave no match.
-- **Its pressure may be 0.2 bar high,** so leave that margin on the pipeline's pressure.
 - **It's only held to the readings.** At another draw or timing the model may be purer than the
-  plant. The report tells you if no reading has the entered timing, or the best one.
+  plant, or overstate its pressure by more. The report tells you if no reading has the entered timing,
+  or the best one.
 
 ## The model
 Each bed is a row of well-mixed cells at one pressure, holding nitrogen, oxygen and argon. The gases
@@ -171,8 +177,10 @@ Proved:
 - The search at each age has the same floor and range, and tries every timing if today's did. It
   never does worse than today's best timing, or than the entered one if that's in the range.
 - With readings, the report is worked out for the best match in the whole range, with nothing else in
-  the plant changed. It's refused just when there's no match, and the pressures are blamed just when
-  no pair has them.
+  the plant changed but the spare pressure. It's refused just when there's no match, and the pressures
+  are blamed just when no pair has them.
+- With readings, a draw passes only if it clears your pipeline's pressure by as much as the model is
+  above any reading's. That spare pressure is the fewest hundredths of a bar that will do.
 - At each reading, the calibrated model is no purer than your analyzer. That cycle is solved from a
   cold start. A quote may come from another start, which on some 1,700 varied plants moved the purity
   by at most 0.0005 points.

@@ -2,7 +2,7 @@
 // readings.
 import parallel
 import ./model { State }
-import ./plant { Beds, Calibration, Pair, Plant, Reading }
+import ./plant { Bar, Beds, Calibration, Need, Pair, Plant, Reading }
 import ./quote
 import ./rig { Rig }
 import ./settle { Settled }
@@ -27,15 +27,20 @@ fn with_pair(take plant: Plant, pair: Pair) -> Plant {
   plant
 }
 
-// It starts cold, so that a pair's figures don't depend on which others were tried.
+fn with_spare(plant: Plant, spare_bar: Bar) -> Plant {
+  Plant { ..plant, need: Need { ..plant.need, spare_bar } }
+}
+
+// It starts cold, so that a pair's figures don't depend on which others were tried. It has no spare
+// pressure to hold, since that's worked out from these cycles.
 fn cycle_at(plant: Plant, reading: Reading) -> Settled? {
   claim if result is some(cycle) {
-    identical(cycle.rig, Rig.of(plant))
+    identical(cycle.rig, Rig.of(with_spare(plant, 0)))
       and cycle.timing == reading.timing
       and cycle.flow == reading.l_per_min
   }
 
-  rig = Rig.of(plant)
+  rig = Rig.of(with_spare(plant, 0))
   settle.settle(rig, reading.timing, reading.l_per_min, State.cold(rig))
 }
 
@@ -210,12 +215,37 @@ spec fn is_best_match(plant: Plant, asked: Calibration, best: Pair) -> Bool {
     }
 }
 
-// Returns the plant with the pair that matches its readings best, or as it is if it has none.
+spec fn covers(spare: Bar, comparisons: [Comparison]) -> Bool {
+  every modeled in comparisons {
+    modeled.bar_gauge - F64(modeled.reading.bar_gauge) <= F64(spare)
+  }
+}
+
+// Returns the most by which the model's pressure is above a reading's, rounded up. Counting up to
+// it takes at most 20 steps for a match, and can't round the wrong way, as scaling a float could.
+fn spare_for(comparisons: [Comparison]) -> Bar {
+  claim result >= 0 and covers(result, comparisons)
+  claim result == 0 or not covers(result - 0.01, comparisons)
+
+  var spare: Bar = 0
+  while not comparisons.all(
+    modeled => modeled.bar_gauge - F64(modeled.reading.bar_gauge) <= F64(spare)
+  ) {
+    spare += 0.01
+  }
+
+  spare
+}
+
+// Returns the plant with the pair that matches its readings best, and the spare pressure that this
+// pair calls for, or as it is if it has no readings.
 pub fn fit(plant: Plant) -> Plant {
   claim if plant.calibration is none { succeeds and identical(result, plant) }
   claim if succeeds and plant.calibration is some(asked) {
     best = Pair { cells: result.beds.cells, working_percent: result.beds.working_percent }
-    identical(result, with_pair(plant, best)) and is_best_match(plant, asked, best)
+    matched = with_pair(plant, best)
+    identical(result, with_spare(matched, spare_for(compare(matched))))
+      and is_best_match(plant, asked, best)
   }
 
   // It's refused only if no pair matches, and the pressures are blamed only if no pair has them.
@@ -258,7 +288,8 @@ pub fn fit(plant: Plant) -> Plant {
 
   asked = plant.calibration else return plant
   best = best_pair(asked.least, asked.most, pair => trial(with_pair(plant, pair), asked.readings))
-  with_pair(plant, best)
+  matched = with_pair(plant, best)
+  with_spare(matched, spare_for(compare(matched)))
 }
 
 // The model's lowest purity and pressure beside a reading's. This is a check, not a quote.

@@ -173,6 +173,19 @@ test "no draw is quoted beyond one at which the gauge was down to the pipeline's
   expect 300 < most <= 400
 }
 
+test "the spare pressure is the most that any reading is overstated, rounded up" {
+  (bar_gauge, spare) =
+    each<(F64, Bar)>((4.9, 0), (5.0, 0), (5.000_1, 0.01), (5.125, 0.13), (5.199, 0.2))
+  var comparisons = List.filled(2, Comparison {
+    reading: samples.reading(300, 93, 5),
+    purity: 0.93,
+    bar_gauge: 4.85,
+  })
+
+  comparisons[each(0, 1)].bar_gauge = bar_gauge
+  expect spare_for(comparisons) == spare
+}
+
 test "the smallest share of the smallest bed is tried like any other" {
   readings: List<Reading> = [samples.reading(10, 21.5, 6.5), samples.reading(20, 21.5, 6.5)]
   var hospital = samples.calibrated_hospital((1, 1), (1, 1), readings)

@@ -590,3 +590,11 @@ test "nor is that pressure counted on by a search, a mark or an age" with scenar
   hospital.flowmeter = plant.Flowmeter { l_per_min_per_mark: 50 }
   expect_report("search --exhaustive", hospital, 0, gauge_search)
 }
+
+test "spare pressure gives the figures of a pipeline that's so much higher, even where nothing passes" {
+  var spared = samples.coarse_hospital(), by_hand = samples.coarse_hospital()
+  bar_gauge = each(5.25, 6.5)
+  spared.need = plant.Need { ..spared.need, bar_gauge, spare_bar: 0.18 }
+  by_hand.need.bar_gauge = bar_gauge + 0.18
+  expect check(spared).text.lines()[1..] == check(by_hand).text.lines()[1..]
+}

@@ -18,7 +18,17 @@ type Demand = Flow where 0 < it <= 10_000_000, "must be from 0.1 to 10000000"
 // A floor of 0.93 is a slip for 93, and would let plain air be quoted as oxygen.
 type Floor = Percent where 21 < it <= 100, "must be a percentage above air's 21, and at most 100"
 
-pub data Need { l_per_min: Demand, purity_percent: Floor, bar_gauge: Gauge }
+pub data Need {
+  l_per_min: Demand,
+  purity_percent: Floor,
+  bar_gauge: Gauge,
+  spare_bar: Bar = 0,  // what the model must hold above `bar_gauge`. Only a calibration sets it.
+}
+
+pub Need is Json { skip spare_bar }
+
+// The pipeline's pressure, as the model has to meet it.
+pub fn Need.model_bar_gauge(self) -> F64 { @bar_gauge + F64(@spare_bar) }
 
 type AirPressure = F64 where 0.3 <= it <= 2.0, "must be from 0.3 to 2"
 type Celsius = F64 where -60.0 <= it <= 100.0, "must be from -60 to 100"

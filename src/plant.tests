@@ -59,6 +59,12 @@ test "the working percentage can't be entered for the beds" {
     == `"beds": line 4: the name at column 82 isn't allowed here`
 }
 
+test "nor can the spare pressure for the need" {
+  expect samples.hospital().need.spare_bar == 0
+  expect complaint(`"bar_gauge": 4.2`, `"bar_gauge": 4.2, "spare_bar": -1`)
+    .ends_with("isn't allowed here")
+}
+
 const good_section: Str = `
   {"least": {"cells": 8, "working_percent": 60}, "most": {"cells": 24, "working_percent": 99},
    "readings": [

@@ -12,6 +12,7 @@ pub spec fn is_good_enough(cycle: Settled, need: Need) -> Bool {
   delivered = run.delivered[0] + run.delivered[1] + run.delivered[2]
   run.lowest_purity * 100.0 >= F64(need.purity_percent)
     and run.lowest_bar >= cycle.rig.air_bar + need.bar_gauge
+    and run.lowest_bar - cycle.rig.air_bar - need.bar_gauge >= F64(need.spare_bar)
     and delivered >= 0.999_999_999 * settle.moles_wanted(cycle.rig, cycle.timing, cycle.flow)
 }
 
@@ -21,6 +22,10 @@ pub fn is_pure_enough(cycle: Settled, need: Need) -> Bool {
 
 pub fn holds_pressure(cycle: Settled, need: Need) -> Bool {
   cycle.run.lowest_bar >= cycle.rig.air_bar + need.bar_gauge
+}
+
+fn has_spare_pressure(cycle: Settled, need: Need) -> Bool {
+  cycle.run.lowest_bar - cycle.rig.air_bar - need.bar_gauge >= F64(need.spare_bar)
 }
 
 // This allows only for rounding, as the time steps' draws are added up.
@@ -38,7 +43,10 @@ pub fn Quote.of(cycle: Settled, need: Need) -> Quote? {
     identical(quote.cycle, cycle) and identical(quote.need, need)
   }
 
-  if is_pure_enough(cycle, need) and holds_pressure(cycle, need) and delivers_its_flow(cycle) {
+  if is_pure_enough(cycle, need)
+      and holds_pressure(cycle, need)
+      and has_spare_pressure(cycle, need)
+      and delivers_its_flow(cycle) {
     return Quote { cycle, need }
   }
 
@@ -50,7 +58,7 @@ pub fn Quote.flow(self) -> Flow { @cycle.flow }
 // Says how comfortably a cycle passes, or if negative how badly it fails. It only steers searches.
 pub fn margin(cycle: Settled, need: Need) -> F64 {
   purity = cycle.run.lowest_purity * 100.0 - F64(need.purity_percent)
-  pipeline_bar = cycle.rig.air_bar + need.bar_gauge
+  pipeline_bar = cycle.rig.air_bar + need.model_bar_gauge()
   pressure = (cycle.run.lowest_bar - pipeline_bar) / pipeline_bar * 100.0
   min(purity, pressure)
 }

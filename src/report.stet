@@ -61,6 +61,11 @@ pub fn calibrated(plant: Plant, comparisons: [Comparison]) -> Text {
     text += "model {percent(modeled.purity)} and {rounded_down(modeled.bar_gauge)} bar\n"
   }
 
+  if plant.need.spare_bar > 0 {
+    text += "  The model is up to {plant.need.spare_bar} bar above a reading, "
+    text += "so every draw must hold that much above the pipeline's pressure\n"
+  }
+
   text
 }
 

@@ -45,7 +45,7 @@ pub fn Rig.of(plant: Plant) -> Rig {
     compressor: gas.moles_per_bar(plant.compressor.free_air_l_per_min / 60.0, kelvin) * air_bar,
     air_bar,
     max_bar: air_bar + plant.compressor.max_bar_gauge,
-    pipeline_bar: air_bar + plant.need.bar_gauge,
+    pipeline_bar: air_bar + plant.need.model_bar_gauge(),
     product_valve: Valve.of_kv(plant.valves.product_kv, kelvin),
     purge_valve: Valve.of_kv(plant.valves.purge_kv, kelvin),
     equalize_valve: Valve.of_kv(plant.valves.equalize_kv, kelvin),

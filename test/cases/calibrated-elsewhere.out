@@ -5,6 +5,7 @@ Calibrated: 12 cells, with 100% of the granules working
   vent 67, purge 19, equalize 12 at 400.0 L/min: read 93.90% and 6.30 bar, model 93.76% and 6.31 bar
   vent 67, purge 19, equalize 12 at 700.0 L/min: read 92.00% and 5.80 bar, model 91.90% and 5.73 bar
   vent 50, purge 40, equalize 8 at 450.0 L/min: read 92.80% and 4.70 bar, model 92.75% and 4.58 bar
+  The model is up to 0.02 bar above a reading, so every draw must hold that much above the pipeline's pressure
 
 Entered timing: vent 64, purge 20, equalize 10 (ticks of 0.5 s, a cycle of 94 s)
   Most output: 541.0 L/min at 93.00% oxygen and 5.62 bar gauge
