@@ -598,3 +598,15 @@ test "spare pressure gives the figures of a pipeline that's so much higher, even
   by_hand.need.bar_gauge = bar_gauge + 0.18
   expect check(spared).text.lines()[1..] == check(by_hand).text.lines()[1..]
 }
+
+const beyond_readings: Str = embed "../test/cases/beyond-readings.out"
+const at_largest_reading: Str = embed "../test/cases/at-largest-reading.out"
+
+test "a demand that's met above all of the readings gets a caution, and one at the largest doesn't"
+    with scenarios {
+  readings: List<Reading> = [reading(50, 94.9, 6.5), reading(150, 94.8, 6.4)]
+  var hospital = calibrated_hospital((17, 78), (22, 86), readings)
+  (l_per_min, stdout) = each<(plant.Flow, Str)>((700, beyond_readings), (150, at_largest_reading))
+  hospital.need = plant.Need { l_per_min, purity_percent: 90, bar_gauge: 3.0 }
+  expect_report("check", hospital, 0, stdout)
+}
