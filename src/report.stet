@@ -127,6 +127,13 @@ pub fn summary(title: Str, plant: Plant, supply: Supply) -> Text {
     flowmeter.mark_to_set never called and mark_line never called
   }
 
+  // With readings, a draw is advised with no caution only if one as large was read at its timing.
+  claim if plant.calibration is some(asked) and supply.running is some(advised) {
+    result.contains("take one before relying on it") or any reading in asked.readings {
+      reading.timing == supply.capacity.timing and reading.l_per_min >= advised.cycle.flow
+    }
+  }
+
   timing = supply.capacity.timing
   var text = "\n{title}: {ticks(timing)} (ticks of {seconds(plant, 1)}, "
   text += "a cycle of {seconds(plant, timing.cycle())})\n"
