@@ -29,6 +29,7 @@
 12. A file without a `flowmeter` section keeps its answers and its speed.
 13. With readings, every quote clears my pipeline's pressure by as much as the model overstates any
     reading.
+14. With readings, I'm never advised a draw above all of those at its timing without being told.
 
 ## Other rules that a user would notice
 - The floor is on the lowest purity at the outlet in the whole cycle. A draw that lets the receiver
@@ -64,6 +65,8 @@
   draw is cut from that higher pressure down, which shows in a "FAILS" row and in the nearest cycle.
 - With readings, ages count from them, and "uptake left" includes the working percentage.
 - With readings, an entered or best timing that no reading has gets a line straight after "Demand".
+  So does one whose readings are all below the draw in that line, which is the larger one if a surplus
+  is vented. "Most output" and the aging tables advise no draw, and get no such line.
 - A `calibration` section is refused if a `least` is above its `most`, a reading is below the
   pipeline's pressure, or there are fewer than two different draws. So is `"calibration": null`.
 - With no match there's no report, and the exit code is 2. The message blames the pressures if no

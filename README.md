@@ -134,7 +134,8 @@ the same, the printed pressures are still the model's own, and this follows the 
   leaking valve may be taken for a different pair, or leave no match.
 - **It's only held to the readings.** At another draw or timing the model may be purer than the
   plant, or overstate its pressure by more. The report tells you if no reading has the entered timing,
-  or the best one.
+  or the best one, or if the draw in its "Demand" line is above all of that timing's readings. That
+  changes no figure or exit code, and the aging tables have no such caution.
 
 ## The model
 Each bed is a row of well-mixed cells at one pressure, holding nitrogen, oxygen and argon. The gases
@@ -181,6 +182,8 @@ Proved:
   are blamed just when no pair has them.
 - With readings, a draw passes only if it clears your pipeline's pressure by as much as the model is
   above any reading's. That spare pressure is the fewest hundredths of a bar that will do.
+- With readings, the entered or best timing gets a line that says to take one, unless a reading at that
+  timing has at least the draw that's advised. That it's left out otherwise is only tested.
 - At each reading, the calibrated model is no purer than your analyzer. That cycle is solved from a
   cold start. A quote may come from another start, which on some 1,700 varied plants moved the purity
   by at most 0.0005 points.
@@ -222,7 +225,7 @@ Only tested:
 - That the report mentions each draw that was left out because it didn't settle, and warns of
   smaller draws that fail. A flowmeter's mark that didn't settle is passed over without a mention.
 - That a bad `calibration` or `flowmeter` section is refused, and that a timing with no reading is
-  pointed out.
+  pointed out even if it has no output.
 - The curve fit, reading the file and the command, and the report's wording and rounding.
 
 The scripts in slow/ take minutes, so `stet test --scripts` leaves them out. Run each from an empty

@@ -6,7 +6,7 @@ import ./capacity { Capacity }
 import ./flowmeter
 import ./gas
 import ./model { Cell }
-import ./plant { Plant, Years }
+import ./plant { Plant, Reading, Years }
 import ./quote { Quote }
 import ./search { Search }
 import ./supply { Supply }
@@ -104,6 +104,18 @@ fn verdict(supply: Supply) -> Text {
 
 const unread_note: Str = "  No reading has this timing, so take one before relying on it\n"
 
+const beyond_note: Str =
+  "  No reading at this timing has so large a draw, so take one before relying on it\n"
+
+fn reading_note(readings: [Reading], supply: Supply) -> Str {
+  timing = supply.capacity.timing
+  if not readings.any(reading => reading.timing == timing) { return unread_note }
+  advised = supply.running else return ""
+  is_read =
+    readings.any(reading => reading.timing == timing and reading.l_per_min >= advised.flow())
+  if is_read { "" } else { beyond_note }
+}
+
 fn mark_line(mark: Quote?) -> Text {
   claim if mark is some(quote) {
     result.starts_with("  Flowmeter: set {output(quote)}")
@@ -139,10 +151,7 @@ pub fn summary(title: Str, plant: Plant, supply: Supply) -> Text {
   text += "a cycle of {seconds(plant, timing.cycle())})\n"
   text += "  Most output: {most_output(supply.capacity)}\n"
   text += "  Demand: {verdict(supply)}\n"
-  if plant.calibration is some(asked)
-      and not asked.readings.any(reading => reading.timing == timing) {
-    text += unread_note
-  }
+  if plant.calibration is some(asked) { text += reading_note(asked.readings, supply) }
 
   if plant.flowmeter is some(meter)
       and supply.shortfall > 0

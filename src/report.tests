@@ -169,7 +169,7 @@ test "a timing is read if any one reading has all of its steps, and else that fo
     plant.Reading { ..samples.reading(500, 92, 5), timing: second },
   ])
   lines = summary("Entered timing", hospital, supply).lines()
-  note = if is_read { "" } else { unread_note }
+  note = if is_read { beyond_note } else { unread_note }
   expect lines[3].starts_with("  Demand: ")
   expect lines[4..].join("\n") == "{note}  Left out: 1 draw at which the cycle didn't settle"
 }
@@ -182,4 +182,29 @@ test "a mark comes between the demand and the draws that were left out" {
       + "  Flowmeter: set 500.0 L/min at 30.77% oxygen and 6.49 bar gauge, which is 4500.0 L/min short\n"
       + "  Left out: 1 draw at which the cycle didn't settle\n"
   )
+}
+
+test "the caution goes by the draw that's advised, and by the largest reading at its own timing" {
+  // The demand is met, short, and met only by venting a surplus.
+  supply = each(
+    with_demand(samples.coarse_hospital(), 100),
+    with_demand(samples.coarse_hospital(), 900),
+    with_demand(samples.argon_hospital(), 10),
+  )
+  advised = supply.running else panic("a draw passes")
+  own = supply.capacity.timing
+  (largest, note) = each((advised.flow(), ""), (advised.flow() - 0.1, beyond_note))
+  var readings: List<Reading> = [
+    Reading { ..samples.reading(5000, 93, 5), timing: Timing { ..own, vent: 1 } },
+    Reading { ..samples.reading(largest, 93, 5), timing: own },
+    Reading { ..samples.reading(20, 93, 5), timing: own },
+  ]
+  if each(false, true) { readings.reverse() }
+  expect reading_note(readings, supply) == note
+}
+
+test "a timing with no output advises no draw to caution about" {
+  var hospital = samples.coarse_hospital()
+  hospital.need.purity_percent = 93
+  expect reading_note([samples.reading(20, 93, 5)], supply_of(hospital)) == ""
 }
