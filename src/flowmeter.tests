@@ -70,16 +70,13 @@ test "a most output that's on a mark is given, though from a cold start it would
   expect flow_to_set(most, each(Flow.units(1), most.flow())) == most.flow()
 }
 
-test "a nearest mark on a peak that the most output missed is given, if it's below the demand" {
-  var hospital = samples.hospital()
-  hospital.beds.cells = 8
-  hospital.valves.purge_kv = 4.0
-  hospital.granules.oxygen.rate_per_second = 0.6
-  for edit point in hospital.granules.argon.uptake { point.mol_per_kg /= 4.0 }
-  (l_per_min, expected) = each<(Flow, Flow?)>((500, 100), (70, none))
-  hospital.need = Need { l_per_min, purity_percent: 84.15, bar_gauge: 2.0 }
-  most = most_of(hospital)
-  expect most.flow() == 64.3 and flow_to_set(most, 100) == expected
+test "a nearest mark that's above the most output isn't given, even though it passes" {
+  hospital = samples.two_band_hospital()
+  rig = Rig.of(hospital)
+  cycle =
+    settle.settle(rig, hospital.controller.timing, 64.3, State.cold(rig)) else panic("it settles")
+  most = Quote.of(cycle, hospital.need) else panic("it passes")
+  expect quote_at(most, 100) is not none and flow_to_set(most, 100) is none
 }
 
 type Spacing = Int where 1 <= it <= 12_000

@@ -49,6 +49,20 @@ pub fn two_peak_hospital() -> Plant {
   peaks
 }
 
+// Its purity is under the floor from 64.4 L/min to about 77, and then over it again until the
+// pressure gives out above 101.
+pub fn two_band_hospital() -> Plant {
+  var bands = hospital()
+  bands.need = plant.Need { l_per_min: 110, purity_percent: 84.15, bar_gauge: 3.62 }
+  bands.beds.cells = 8
+  bands.granules.oxygen.rate_per_second = 0.6
+  for edit point in bands.granules.argon.uptake { point.mol_per_kg /= 4.0 }
+  bands.valves.purge_kv = 4.0
+  bands.receiver.litres = 1560.0
+  bands.aging.years = []
+  bands
+}
+
 // Its cycle is too short to move a measurable amount of gas, so no draw ever settles.
 pub fn restless_hospital() -> Plant {
   var restless = coarse_hospital()
