@@ -65,6 +65,9 @@ pub fn mark_to_set(meter: Flowmeter, most: Quote) -> Quote? {
     quote.is_good_enough(chosen.cycle, most.need) and chosen.cycle.flow < most.need.l_per_min
   }
 
+  // It's never above the most output, however well it would do there.
+  claim if result is some(chosen) { chosen.cycle.flow <= most.cycle.flow }
+
   for count in reverse 0..marks_to_nearest(meter, most.flow()) {
     mark = Flow.units((count + 1) * meter.l_per_min_per_mark.units)
     if mark < most.need.l_per_min and quote_at(most, mark) is some(passed) { return passed }

@@ -134,7 +134,15 @@ pub fn summary(title: Str, plant: Plant, supply: Supply) -> Text {
     result.contains(mark_line(flowmeter.mark_to_set(meter, most)))
   }
 
-  // Nothing else does, or spends any time on one.
+  // That mark is never above the limit.
+  claim if plant.flowmeter is some(meter)
+      and supply.capacity.best is some(most)
+      and supply.shortfall > 0
+      and flowmeter.mark_to_set(meter, most) is some(mark) {
+    supply.running is some(limit) and mark.cycle.flow <= limit.cycle.flow
+  }
+
+  // Nothing else gets a mark, or spends any time on one.
   claim if plant.flowmeter is none or supply.capacity.best is none or supply.shortfall == 0 {
     flowmeter.mark_to_set never called and mark_line never called
   }
