@@ -1,14 +1,7 @@
 # Notes
 
 ## Open questions about the spec
-- **The flowmeter's nearest mark often fails.** The ticket asks for the mark nearest to the most
-  output, but one above that is nearly always below the floor or the pipeline's pressure, and so can
-  one below it be, as argon builds up. Rule 1 comes first, so the report gives the next mark down
-  that passes: for 416.2 L/min and a mark every 60, that's 360 and not 420. Is that what you want?
-- **Should a mark above "Draw no more than" ever be given?** Where the purity has two peaks, the most
-  output can miss the second, and the nearest mark can be on it. A mark that's just above the most
-  output can also scrape through, within the solver's tolerance. Such a mark passes, so it's given as
-  the ticket asks, though it's above the limit in the line before.
+None.
 
 ## Rules that must always hold
 1. No output is quoted below my purity floor, or below my pipeline's pressure, or that its cycle
@@ -30,6 +23,7 @@
 13. With readings, every quote clears my pipeline's pressure by as much as the model overstates any
     reading.
 14. With readings, I'm never advised a draw above all of those at its timing without being told.
+15. A flowmeter's mark is never above the "Draw no more than" that it's printed under.
 
 ## Other rules that a user would notice
 - The floor is on the lowest purity at the outlet in the whole cycle. A draw that lets the receiver
@@ -71,10 +65,10 @@
   pipeline's pressure, or there are fewer than two different draws. So is `"calibration": null`.
 - With no match there's no report, and the exit code is 2. The message blames the pressures if no
   pair has them all, and else the purities.
-- With a flowmeter, each "Draw no more than" gets a line for a mark, after "No reading has this
-  timing" if that's there. It's the nearest mark to the most output, or the lower of two as near.
-- A mark is passed over for the next one down if its cycle fails or doesn't settle, or if it isn't
-  below the demand. The report doesn't say so, or count it as left out. At 0, "no mark will do".
+- With a flowmeter, each "Draw no more than" gets a line for a mark, after a "No reading" line if
+  there's one. It's the highest mark that isn't above the most output.
+- A mark is passed over for the next one down if its cycle fails or doesn't settle. The report doesn't
+  say so, or count it as left out. At 0, "no mark will do", whatever the reason.
 - The flowmeter changes nothing else, so the settled cycle, the smaller draws and the aging tables
   are still for the most output.
 - A `flowmeter` section is refused if its spacing isn't a valid demand. So is `"flowmeter": null`.

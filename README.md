@@ -72,11 +72,10 @@ In `check` and `search`, each "Draw no more than" then gets one more line:
 The purity and pressure are the lowest in the cycle at that mark. The last figure is the demand less
 the mark, to make up from cylinders. The rest of the report doesn't change.
 
-It's the mark that's nearest to the most output, or the lower of two as near, **but only if it's safe
-to set.** If its own cycle fails your floor or your pipeline's pressure, or doesn't settle, or it isn't
-below the demand, you get the next mark down that passes. So with a mark every 60 L/min the example
-gives 360, since 420 is below the floor. A mark above the most output passes only where that figure
-missed a larger draw, which is rare. If the nearest mark is 0, or none from there down passes, it says:
+It's the highest mark that isn't above "Draw no more than", **but only if it's safe to set.** So with
+a mark every 60 L/min the example gives 360, though 420 is nearer. If a mark's own cycle fails your
+floor or your pipeline's pressure, or doesn't settle, you get the next one down that passes. If there's
+none, it says:
 
     Flowmeter: no mark will do, so use a finer meter
 
@@ -189,9 +188,9 @@ Proved:
   by at most 0.0005 points.
 - With a flowmeter, the entered or best timing gets a mark's line just when it's short and has some
   output. Without the section, no mark is solved for.
-- The mark that's chosen is one of yours, and passes at that very flow, plant and timing. It's the
-  highest, up to the nearest, that passes and is below the demand, and there's none only if no mark
-  is like that. The line's last figure is the demand less the mark.
+- The mark that's chosen is one of yours, and passes at that very flow, plant and timing. It's never
+  above the draw that's advised. It's the highest such mark, and there's none only if no mark is like
+  that. The line's last figure is the demand less the mark.
 - A cycle is given up on only after 400 half cycles.
 - Once a report has been worked out, it's printed whole, and the exit code is 1 for a shortfall and
   0 for none, or else the code is 3.

@@ -13,17 +13,6 @@ fn flow_to_set(most: Quote, spacing: Flow) -> Flow? {
   mark_to_set(meter_of(spacing), most).map(mark => mark.flow())
 }
 
-test marks_to_nearest {
-  meter_of(50), 424.9         => 8
-  meter_of(50), 425           => 8
-  meter_of(50), 425.1         => 9
-  meter_of(50), 25            => 0
-  meter_of(0.3), 0.4          => 1
-  meter_of(0.3), 0.5          => 2
-  meter_of(0.1), 416.2        => 4162
-  meter_of(10_000_000), 416.2 => 0
-}
-
 test "a nearest mark that's below the floor gives way to the one under it" {
   most = most_of(samples.coarse_hospital())
   expect most.flow() == 406.8

@@ -127,22 +127,19 @@ fn mark_line(mark: Quote?) -> Text {
 }
 
 pub fn summary(title: Str, plant: Plant, supply: Supply) -> Text {
-  // A limit on the draw comes with the mark for this very timing's most output.
+  // A limit on the draw comes with the mark for this very timing's most output. That's never above
+  // the limit, and so is never said to be short by 0 or less.
   claim if plant.flowmeter is some(meter)
       and supply.capacity.best is some(most)
       and most.cycle.flow < supply.need.l_per_min {
     result.contains(mark_line(flowmeter.mark_to_set(meter, most)))
+      and if flowmeter.mark_to_set(meter, most) is some(mark) {
+        supply.running is some(limit)
+          and mark.cycle.flow <= limit.cycle.flow < supply.need.l_per_min
+      }
   }
 
-  // That mark is never above the limit.
-  claim if plant.flowmeter is some(meter)
-      and supply.capacity.best is some(most)
-      and supply.shortfall > 0
-      and flowmeter.mark_to_set(meter, most) is some(mark) {
-    supply.running is some(limit) and mark.cycle.flow <= limit.cycle.flow
-  }
-
-  // Nothing else gets a mark, or spends any time on one.
+  // Nothing else does, or spends any time on one.
   claim if plant.flowmeter is none or supply.capacity.best is none or supply.shortfall == 0 {
     flowmeter.mark_to_set never called and mark_line never called
   }
