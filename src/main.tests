@@ -610,3 +610,25 @@ test "a demand that's met above all of the readings gets a caution, and one at t
   hospital.need = plant.Need { l_per_min, purity_percent: 90, bar_gauge: 3.0 }
   expect_report("check", hospital, 0, stdout)
 }
+
+const barely_in_reach: Str = embed "../test/cases/barely-in-reach.out"
+
+test "an output that hangs on a tenth of a point of purity gets a warning" with scenarios {
+  var hospital = samples.hospital()
+  hospital.beds.cells = 20
+  hospital.granules.nitrogen.rate_per_second = 0.92
+  hospital.granules.oxygen.rate_per_second = 1.54
+  hospital.granules.argon.rate_per_second = 1.54
+  hospital.compressor.free_air_l_per_min = 20_000.0
+  hospital.valves = plant.Valves {
+    product_kv: 4.6,
+    purge_kv: 2.7,
+    equalize_kv: 96.0,
+    vent_kv: 56.0,
+  }
+
+  hospital.receiver.litres = 570.0
+  hospital.controller.timing = Timing { vent: 47, purge: 24, equalize: 8 }
+  hospital.aging.years = []
+  expect_report("check", hospital, 1, barely_in_reach)
+}
