@@ -632,3 +632,22 @@ test "an output that hangs on a tenth of a point of purity gets a warning" with 
   hospital.aging.years = []
   expect_report("check", hospital, 1, barely_in_reach)
 }
+
+test "each timing is warned about just when a report with the higher floor would lose over a tenth" {
+  set_time_limit(120s)
+  var hospital = with_timings(samples.coarse_hospital(), usual, tuned, tuned)
+
+  // These floors run from well within reach to beyond it, first at one timing and then the other.
+  hospital.need.purity_percent = plant.Percent.units(7600 + 20 * each(0..35))
+  hospital.need.l_per_min = each<plant.Flow>(5, 2000)
+  var stricter = copy hospital
+  stricter.need.purity_percent += 0.1
+  lines = search_timings(hospital, Effort { exhaustive: false }).text.lines()
+  for (title, timing) in [("Entered timing", usual), ("Best timing", tuned)] {
+    at = lines.find_where(line => line.starts_with(title)) else panic("both are reported")
+    most = supply_at(hospital, timing).capacity.flow()
+    left = supply_at(stricter, timing).capacity.flow()
+    expect lines[at + 2].starts_with("  WARNING: the floor is barely within reach")
+      == (10 * (most - left) > most)
+  }
+}
