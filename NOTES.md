@@ -19,7 +19,7 @@ None.
 10. With readings, every figure is for the best match, and nothing is quoted without one.
 11. The flow that I'm told to set is one of my marks, and the figures beside it are for that very
     flow, at the timing that it's printed under.
-12. A file without a `flowmeter` section keeps its answers and its speed.
+12. Flowmeters change no answer, and cost no time, for a file without a `flowmeter` section.
 13. With readings, every quote clears my pipeline's pressure by as much as the model overstates any
     reading.
 14. With readings, I'm never advised a draw above all of those at its timing without being told.
@@ -30,7 +30,10 @@ None.
   sag below the pipeline's pressure isn't output.
 - "The most oxygen" is the largest flow that meets the floor. Extra purity only breaks a tie.
 - Granules lose a share of their capacity and of their speed each year.
-- A quote has no margin for the model's error. The engineer raises the floor for that.
+- A quote has no margin for the model's error in purity. The engineer raises the floor for that.
+- The warning that the floor is barely within reach goes by the most output that a report with the
+  higher floor would give, at the same timing and demand. A floor over 100% gives none. Draws that
+  didn't settle there aren't mentioned. The aging tables get no such warning.
 - The demand is steady. A smaller draw that fails gets a warning, and doesn't change the quote or
   the exit code. Nor does having to vent a surplus.
 - The quick search needn't find the very best timing, but it climbs from several starts, at every age.

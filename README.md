@@ -35,6 +35,12 @@ which is the hard case, and on 5 nothing passed. It missed once, by 0.5% (21.9 a
 That's against a denser search from five starts, and not an exhaustive one, so a narrow peak could
 have escaped both. Missing such a peak can cost all of the output.
 
+**A shaky output gets a warning.** If a floor 0.1 points higher would leave under nine tenths of the
+entered or best timing's most output today, this follows its "Most output". It changes no figure or
+exit code, but the model's own error could cost you much of that output:
+
+    WARNING: the floor is barely within reach. Raising it 0.1 points would cut this output by over a tenth
+
 The exit code is 0 if the demand is met today, 1 for a shortfall, 2 for a bad file or command or for
 readings with no match, and 3 if the report couldn't be written. For `search`, 0 and 1 are about the
 best timing in the range. If the entered timing is outside the range and gives more, today or at one
@@ -217,7 +223,8 @@ Only tested:
   to 0.4 points, either way, and the output was within 2% on nine plants in ten. But where the floor
   is barely within reach, a tenth of a point can cost much or all of the output. Of another 400
   plants, 15 were quoted over 6% too high, one of them 39.4 L/min for 17.8. So leave a margin on the
-  floor.
+  floor, even where there's no warning.
+- That the report warns just when the floor is barely within reach.
 - That a cycle settles at all, that the largest draw is found, that the quick search finds the best
   timing, and that purity breaks a tie. Where the purity has two peaks, a larger draw can be missed,
   so a demand that venting a surplus would meet can be shown as short.

@@ -2,7 +2,7 @@
 import ./bracket { Bracket }
 import ./gas
 import ./model { State }
-import ./plant { Flow, Need }
+import ./plant { Floor, Flow, Need }
 import ./quote { Quote }
 import ./rig { Rig }
 import ./settle { Settled }
@@ -110,3 +110,11 @@ fn Capacity.record(edit self, outcome: Settled?, need: Need) {
 }
 
 pub fn Capacity.nearest_margin(self) -> F64 { @nearest?.margin else bracket.unknown }
+
+// Says if a floor 0.1 points higher would leave under nine tenths of this most output. The model's
+// time steps alone can move its purity by that much.
+pub fn is_barely_within_reach(most: Quote) -> Bool {
+  purity_percent = Floor.of(most.need.purity_percent + 0.1) else return true  // It's over 100%.
+  left = find(most.cycle.rig, Need { ..most.need, purity_percent }, most.cycle.timing).flow()
+  10 * left < 9 * most.flow()
+}

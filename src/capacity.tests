@@ -111,3 +111,22 @@ test "a plant that's left running at its quoted flow goes on delivering it, pure
     expect run.lowest_bar - 0.99 >= varied.need.bar_gauge - 0.001
   }
 }
+
+test "a floor that can't be raised by 0.1 points is barely within reach, however easily it's met" {
+  // These granules trap argon too.
+  var hospital = samples.hospital()
+  hospital.granules.argon = hospital.granules.nitrogen
+  hospital.beds.cells = 30
+  hospital.need.purity_percent = each<plant.Percent>(99.91, 99.95)
+  expect capacity_of(hospital).best is some(most) and is_barely_within_reach(most)
+}
+
+test "a loss of exactly a tenth isn't over a tenth" {
+  var hospital = samples.coarse_hospital()
+  hospital.controller.timing.purge = 35
+  hospital.need.purity_percent = 77.08
+  most = capacity_of(hospital).best else panic("a draw passes")
+  hospital.need.purity_percent = 77.18
+  expect most.flow() == 128 and capacity_of(hospital).flow() == 115.2
+  expect not is_barely_within_reach(most)
+}

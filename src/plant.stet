@@ -16,7 +16,8 @@ type Gauge = F64 where 0.0 <= it <= 100.0, "must be from 0 to 100"
 type Demand = Flow where 0 < it <= 10_000_000, "must be from 0.1 to 10000000"
 
 // A floor of 0.93 is a slip for 93, and would let plain air be quoted as oxygen.
-type Floor = Percent where 21 < it <= 100, "must be a percentage above air's 21, and at most 100"
+pub type Floor = Percent
+  where 21 < it <= 100, "must be a percentage above air's 21, and at most 100"
 
 pub data Need {
   l_per_min: Demand,

@@ -102,6 +102,8 @@ fn verdict(supply: Supply) -> Text {
   }
 }
 
+const barely_warning: Str = "  WARNING: the floor is barely within reach. Raising it 0.1 points would cut this output by over a tenth\n"
+
 const unread_note: Str = "  No reading has this timing, so take one before relying on it\n"
 
 const beyond_note: Str =
@@ -155,6 +157,10 @@ pub fn summary(title: Str, plant: Plant, supply: Supply) -> Text {
   var text = "\n{title}: {ticks(timing)} (ticks of {seconds(plant, 1)}, "
   text += "a cycle of {seconds(plant, timing.cycle())})\n"
   text += "  Most output: {most_output(supply.capacity)}\n"
+  if supply.capacity.best is some(most) and capacity.is_barely_within_reach(most) {
+    text += barely_warning
+  }
+
   text += "  Demand: {verdict(supply)}\n"
   if plant.calibration is some(asked) { text += reading_note(asked.readings, supply) }
 

@@ -3,6 +3,7 @@ These are estimates, with 10 cells to a bed. Check the real plant with an oxygen
 
 Entered timing: vent 89, purge 21, equalize 0 (ticks of 0.5 s, a cycle of 110 s)
   Most output: 62.1 L/min at 92.00% oxygen and 6.66 bar gauge
+  WARNING: the floor is barely within reach. Raising it 0.1 points would cut this output by over a tenth
   Demand: met, with 50.0 L/min at 92.06% oxygen and 6.67 bar gauge
 
 Settled cycle at 50.0 L/min, with bar gauge at the end of each step

@@ -3,6 +3,7 @@ These are estimates, with 5 cells to a bed. Check the real plant with an oxygen 
 
 Entered timing: vent 30, purge 6, equalize 7 (ticks of 0.5 s, a cycle of 43 s)
   Most output: 31.2 L/min at 88.00% oxygen and 7.09 bar gauge
+  WARNING: the floor is barely within reach. Raising it 0.1 points would cut this output by over a tenth
   Demand: met, with 30.0 L/min at 88.00% oxygen and 7.09 bar gauge
 
 Settled cycle at 30.0 L/min, with bar gauge at the end of each step
