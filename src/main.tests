@@ -651,3 +651,15 @@ test "each timing is warned about just when a report with the higher floor would
       == (10 * (most - left) > most)
   }
 }
+
+const two_bands_short: Str = embed "../test/cases/two-bands-short.out"
+const two_bands_surplus: Str = embed "../test/cases/two-bands-surplus.out"
+
+test "a second band of passing draws is found with a demand above it, or below it" with scenarios {
+  var hospital = samples.two_band_hospital()
+  hospital.flowmeter = plant.Flowmeter { l_per_min_per_mark: 100 }
+  (l_per_min, exit_code, stdout) =
+    each<(plant.Flow, u8, Str)>((110, 1, two_bands_short), (70, 0, two_bands_surplus))
+  hospital.need.l_per_min = l_per_min
+  expect_report("check", hospital, exit_code, stdout)
+}
