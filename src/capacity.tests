@@ -130,3 +130,56 @@ test "a loss of exactly a tenth isn't over a tenth" {
   expect most.flow() == 128 and capacity_of(hospital).flow() == 115.2
   expect not is_barely_within_reach(most)
 }
+
+// A plain scan of the cycles from 10 L/min up, each 2% above the last, until the pressure gives
+// out.
+fn scanned(plant: Plant) -> List<Settled> {
+  rig = Rig.of(plant)
+  var cycles = List<Settled>(), tenths = 100
+  loop {
+    cycle = settle.settle(rig, plant.controller.timing, Flow.units(tenths), State.cold(rig))
+      else panic("it settles")
+    if not quote.holds_pressure(cycle, plant.need) { return cycles }
+    cycles.push(cycle)
+    tenths += tenths / 50
+  }
+}
+
+// Each plant's floor goes from its dip in purity to just over its second peak.
+test "no band of passing draws that's a tenth wide is missed, and the demand doesn't matter" {
+  set_time_limit(120s)
+  (sample, bar_gauge, dip, peak) = each(
+    (samples.two_band_hospital(), 2.0, 8411, 8421),
+    (samples.two_band_hospital(), 3.62, 8411, 8421),
+    (samples.two_band_hospital(), 3.635, 8411, 8421),
+    (samples.two_peak_hospital(), 2.9, 8985, 8999),
+  )
+  var hospital = sample
+  hospital.need.bar_gauge = bar_gauge
+  cycles = scanned(hospital)
+  for hundredths in dip..=peak {
+    hospital.need.purity_percent = plant.Percent.units(hundredths)
+    hospital.need.l_per_min = 5000
+    most = capacity_of(hospital).flow()
+    var band_start: Flow? = none, is_any_narrow = false
+    for cycle in cycles {
+      if Quote.of(cycle, hospital.need) is none {
+        band_start = none
+        continue
+      }
+
+      start = band_start else cycle.flow
+      band_start = start
+      if cycle.flow > most {
+        expect 10 * cycle.flow < 11 * start
+        is_any_narrow = true
+      }
+    }
+
+    if is_any_narrow { continue }
+    for demand in [Flow(20), Flow(70), Flow(90), Flow(280)] {
+      hospital.need.l_per_min = demand
+      expect capacity_of(hospital).flow() == most
+    }
+  }
+}
