@@ -1,7 +1,9 @@
 # Notes
 
 ## Open questions about the spec
-None.
+- **Should a demand in a very narrow band still count?** You asked for the same most output at every
+  demand, and allowed that a narrow band may be missed. If the demand itself is in such a band, rule 3
+  comes first: it's met, and the most output is the top of that band. At other demands it's lower.
 
 ## Rules that must always hold
 1. No output is quoted below my purity floor, or below my pipeline's pressure, or that its cycle
@@ -45,9 +47,9 @@ None.
 - A floor of 21% or less is refused, since plain air would meet it.
 - Purities, and the pressures beside them, are rounded down. The oxygen in each cell of a bed is
   rounded to the nearest 1%.
-- A smaller draw can be less pure, as argon builds up. If the demand fails but a larger draw passes,
-  there's no shortfall, and the report says to draw the larger flow and vent the surplus. The same
-  goes for a demand whose own cycle doesn't settle, but that one isn't said to fail.
+- A smaller draw can be less pure, as argon builds up. If the demand fails but a larger draw is found
+  to pass, there's no shortfall, and the report says to draw the larger flow and vent the surplus. The
+  same goes for a demand whose own cycle doesn't settle, but that one isn't said to fail.
 - A draw whose cycle hasn't settled after 400 half cycles is left out, and the report says so. For
   a search at some age, it says so if that happened at any of the timings tried.
 - When nothing passes, the report gives the nearest cycle's purity and pressure, but not its flow.

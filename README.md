@@ -35,6 +35,13 @@ which is the hard case, and on 5 nothing passed. It missed once, by 0.5% (21.9 a
 That's against a denser search from five starts, and not an exhaustive one, so a narrow peak could
 have escaped both. Missing such a peak can cost all of the output.
 
+**How the most output is found.** The purity can have two peaks, so the draws that pass can lie in
+separate bands. It looks for every band whose top is at least 10% above its bottom, whatever your
+demand. **A narrower band can be missed,** unless your demand is in it, and only then does the most
+output depend on the demand. It doesn't look beyond a draw that loses the pressure, between two that
+didn't settle, or between two that are too far under the floor. "Too far" is 0.25 points for draws
+that are a fifth apart, and 4 points for one that's twice the other, and less at a trickle.
+
 **A shaky output gets a warning.** If a floor 0.1 points higher would leave under nine tenths of the
 entered or best timing's most output today, this follows its "Most output". It changes no figure or
 exit code, but the model's own error could cost you much of that output:
@@ -226,8 +233,9 @@ Only tested:
   floor, even where there's no warning.
 - That the report warns just when the floor is barely within reach.
 - That a cycle settles at all, that the largest draw is found, that the quick search finds the best
-  timing, and that purity breaks a tie. Where the purity has two peaks, a larger draw can be missed,
-  so a demand that venting a surplus would meet can be shown as short.
+  timing, and that purity breaks a tie. The most output is compared with a plain scan of the draws
+  on plants with two peaks. Where a narrow band is missed, a demand that venting a surplus would meet
+  can be shown as short.
 - That the report mentions each draw that was left out because it didn't settle, and warns of
   smaller draws that fail. A flowmeter's mark that didn't settle is passed over without a mention.
 - That a bad `calibration` or `flowmeter` section is refused, and that a timing with no reading is

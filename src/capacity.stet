@@ -1,5 +1,5 @@
 // Finds the most that a plant can deliver at one timing.
-import ./bracket { Bracket }
+import ./bracket { Bracket, Trial }
 import ./gas
 import ./model { State }
 import ./plant { Floor, Flow, Need }
@@ -51,13 +51,13 @@ pub fn find(rig: Rig, need: Need, timing: Timing) -> Capacity {
   var capacity = Capacity { timing }, draws = Bracket(ceiling)
   capacity.try_draws(rig, need, edit draws, State.cold(rig))
 
-  // The purity can have several peaks, and the demand may be on one that the search passed over.
+  // The demand may be in a band that's too narrow for the search to have found.
   demand = need.l_per_min
   if capacity.flow() < demand and demand.units < ceiling {
     outcome = settle.settle(rig, timing, demand, State.cold(rig))
     capacity.record(outcome, need)
     if capacity.flow() == demand and outcome is some(cycle) {
-      draws.record(demand.units, quote.margin(cycle, need))
+      draws.record(trial_of(cycle, need))
       capacity.try_draws(rig, need, edit draws, cycle.run.state)
     }
   }
@@ -77,11 +77,20 @@ fn Capacity.try_draws(edit self, rig: Rig, need: Need, edit draws: Bracket, take
     outcome = settle.settle(rig, @timing, Flow.units(tenths), copy start)
     @record(outcome, need)
     if outcome is some(cycle) {
-      draws.record(tenths, quote.margin(cycle, need))
+      draws.record(trial_of(cycle, need))
       start = cycle.run.state
     } else {
-      draws.record(tenths, bracket.unknown)
+      draws.record(Trial { at: tenths })
     }
+  }
+}
+
+fn trial_of(cycle: Settled, need: Need) -> Trial {
+  Trial {
+    at: cycle.flow.units,
+    margin: quote.margin(cycle, need),
+    purity_margin: quote.purity_margin(cycle, need),
+    is_too_large: cycle.run.lowest_bar < cycle.rig.pipeline_bar,
   }
 }
 

@@ -57,8 +57,11 @@ pub fn Quote.flow(self) -> Flow { @cycle.flow }
 
 // Says how comfortably a cycle passes, or if negative how badly it fails. It only steers searches.
 pub fn margin(cycle: Settled, need: Need) -> F64 {
-  purity = cycle.run.lowest_purity * 100.0 - F64(need.purity_percent)
   pipeline_bar = cycle.rig.air_bar + need.model_bar_gauge()
   pressure = (cycle.run.lowest_bar - pipeline_bar) / pipeline_bar * 100.0
-  min(purity, pressure)
+  min(purity_margin(cycle, need), pressure)
+}
+
+pub fn purity_margin(cycle: Settled, need: Need) -> F64 {
+  cycle.run.lowest_purity * 100.0 - F64(need.purity_percent)
 }

@@ -55,3 +55,10 @@ test "a demand on a second peak of purity is met, though the draws just below it
   expect supply.running is some(running) and running.flow() == 90
   expect 103 < supply.capacity.flow() < 120
 }
+
+test "so is a demand in a band that's too narrow to be found otherwise" {
+  var hospital = samples.two_band_hospital()
+  hospital.need = Need { l_per_min: 81.5, purity_percent: 84.17, bar_gauge: 3.649 }
+  expect with_demand(hospital, 110).capacity.flow() < 65
+  expect with_demand(hospital, 81.5).running is some(running) and running.flow() == 81.5
+}
