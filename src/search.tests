@@ -223,3 +223,44 @@ test "a search follows a ridge that's too gentle to show from one tick to the ne
 
   expect found.best_score.flow == 100
 }
+
+type TicksPerHalfSecond = Int where 1 <= it <= 500
+type Tilt = Int where -9 <= it <= 9
+
+// One round hill in the example's range, which may lie aslant. As on a real plant, the output goes
+// in steps, and the purity breaks their ties.
+fn slanted_hill(timing: Timing, top: Timing, range: Range, tilt: Tilt) -> Score {
+  gaps = Stage.all.map(
+    stage => F64(timing.ticks(stage) - top.ticks(stage)) / F64(range.longest.ticks(stage))
+  )
+  drop = gaps.sum(gap => gap * gap) + F64(tilt) / 5.0 * gaps[0] * gaps[1]
+  Score {
+    flow: Flow.units(5000 - (1000.0 * drop).ceil().to_int_clamped(0, 5000)),
+    tie_break: -drop,
+  }
+}
+
+test "however short the ticks, and wherever it starts, a search tops a hill in 4,000 timings" (
+  scale: TicksPerHalfSecond,
+  percents: [Short; 3],
+  entered: [Short; 3],
+  is_in_ticks: [Bool; 3],
+  tilt: Tilt,
+) {
+  range = Range {
+    shortest: Timing { vent: 10 * scale, purge: 0, equalize: 0 },
+    longest: Timing { vent: 120 * scale, purge: 80 * scale, equalize: 20 * scale },
+  }
+
+  // An entered step is a share of its range, or else just a few ticks.
+  tops = Stage.all.map(stage => range.longest.ticks(stage) * percents[Int(stage)] / 100)
+  firsts = Stage.all.map(stage => {
+    at = Int(stage)
+    if is_in_ticks[at] { entered[at] } else { range.longest.ticks(stage) * entered[at] / 100 }
+  })
+
+  top = range.nearest(tops[0], tops[1], tops[2])
+  first = range.nearest(firsts[0], firsts[1], firsts[2])
+  found = run(range, first, false, timing => slanted_hill(timing, top, range, tilt))
+  expect found.best_score.flow >= 499.9 and found.tried.size <= 4000
+}
