@@ -27,6 +27,8 @@ The search prints this, and then the settled cycle and the tables on aging:
 
 It climbs from three starts: the entered timing, the best of an even grid, and the best of a grid
 that's closer at the short end. So it can miss a better timing elsewhere, and says so.
+Its strides grow on a long climb, so short ticks cost little: ticks of 0.001 s usually take 2,000 to
+3,000 timings, where half-second ones take 800.
 `search --exhaustive` tries them all, at some 50 to 200 a second, and again for each age.
 
 **How often it misses.** It was tried on 100 varied plants of 3 to 8 cells, with ranges that ended
@@ -231,6 +233,8 @@ Only tested:
   is barely within reach, a tenth of a point can cost much or all of the output. Of another 400
   plants, 15 were quoted over 6% too high, one of them 39.4 L/min for 17.8. So leave a margin on the
   floor, even where there's no warning.
+- That short ticks don't make the search long. On generated hills it takes at most 4,000 timings, but
+  a few plants in a hundred take somewhat more.
 - That the report warns just when the floor is barely within reach.
 - That a cycle settles at all, that the largest draw is found, that the quick search finds the best
   timing, and that purity breaks a tie. The most output is compared with a plain scan of the draws

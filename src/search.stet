@@ -164,16 +164,28 @@ fn neighbors(range: Range, from: Timing, strides: Strides) -> List<Timing> {
   nearby
 }
 
+// A climb that needs more moves than this between two halvings has strides too short for its way.
+const most_short_moves = 4
+
+// Doubles the stride of each step that this move changed, unless the range cut the move short.
+fn lengthened(strides: Strides, from: Timing, to: Timing) -> Strides {
+  Stage.all.map(stage => max(strides[Int(stage)], 2 * (to.ticks(stage) - from.ticks(stage)).abs()))
+}
+
 // Halves the strides, moves to the best neighbor until none is better, and so on down to one tick.
+// On a long way the strides grow again, or short ticks would have it creep there.
 fn Search.climb(edit self, start: Timing, take strides: Strides, score: pure fn(Timing) -> Score) {
   claim carries_on(self, old self, score)
 
   var at = start
   while strides.any(stride => stride > 1) {
     strides = strides.map(stride => stride.ceil_div(2))
+    var moves = 0
     loop {
       next = @best_of(at, neighbors(@range, at, strides), score)
       if next == at { break }
+      moves += 1
+      if moves > most_short_moves { strides = lengthened(strides, at, next) }
       at = next
     }
   }
