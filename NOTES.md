@@ -60,8 +60,8 @@
   cycle settles, holds the pipeline's pressure, is within 0.2 bar of the reading, and is from 0 to 1
   point less pure. The smallest largest gap in purity wins, then fewer cells, then the smaller
   percentage.
-- The spare pressure counts as a higher pipeline in all but the fit and the "Need" line. So a failing
-  draw is cut from that higher pressure down, which shows in a "FAILS" row and in the nearest cycle.
+- The spare pressure counts as a higher pipeline in all but the fit and the "Need" line. So the model
+  cuts a draw that sags below that higher pressure, which shows in a "FAILS" row and in the nearest cycle.
 - With readings, ages count from them, and "uptake left" includes the working percentage.
 - With readings, an entered or best timing that no reading has gets a line straight after "Demand".
   So does one whose readings are all below the draw in that line, which is the larger one if a surplus

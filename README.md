@@ -26,9 +26,8 @@ The search prints this, and then the settled cycle and the tables on aging:
       Not every timing was tried, so a better one may exist. To be sure, use --exhaustive on a narrow range
 
 It climbs from three starts: the entered timing, the best of an even grid, and the best of a grid
-that's closer at the short end. So it can miss a better timing elsewhere, and says so.
-Its strides grow on a long climb, so short ticks cost little: ticks of 0.001 s usually take 2,000 to
-3,000 timings, where half-second ones take 800.
+that's closer at the short end. So it can miss a better timing elsewhere, and says so. Short ticks
+add little: ticks of 0.001 s take some 2,300 timings, where half-second ones take some 800.
 `search --exhaustive` tries them all, at some 50 to 200 a second, and again for each age.
 
 **How often it misses.** It was tried on 100 varied plants of 3 to 8 cells, with ranges that ended
@@ -38,11 +37,12 @@ That's against a denser search from five starts, and not an exhaustive one, so a
 have escaped both. Missing such a peak can cost all of the output.
 
 **How the most output is found.** The purity can have two peaks, so the draws that pass can lie in
-separate bands. It looks for every band whose top is at least 10% above its bottom, whatever your
-demand. **A narrower band can be missed,** unless your demand is in it, and only then does the most
-output depend on the demand. It doesn't look beyond a draw that loses the pressure, between two that
-didn't settle, or between two that are too far under the floor. "Too far" is 0.25 points for draws
-that are a fifth apart, and 4 points for one that's twice the other, and less at a trickle.
+separate bands. Whatever your demand, it looks for every band whose top is at least 10% above its
+bottom. **A narrower band can be missed.** It doesn't look beyond a draw that loses the pressure,
+between two that didn't settle, or between two that are both far under the floor. That's by about a
+quarter of a point for draws that are a fifth apart, by 4 points if one is twice the other, and by
+less at a trickle. Your demand is always tried too, so it can raise the most output if it's in a band
+that was missed, or if it scrapes through just above the edge.
 
 **A shaky output gets a warning.** If a floor 0.1 points higher would leave under nine tenths of the
 entered or best timing's most output today, this follows its "Most output". It changes no figure or
@@ -135,9 +135,10 @@ smaller percentage. The whole report, the search and the exit code are for that 
 `beds.cells` says. Ages count from the readings, and "uptake left" includes the percentage. If no pair
 matches, there's no report, and the message says whether the pressures or the purities were at fault.
 
-**If the model's pressure is above a reading's,** the largest such gap is rounded up to 0.01 bar. Every
-quote, search, mark and age then treats your pipeline's pressure as that much higher. The pair stays
-the same, the printed pressures are still the model's own, and this follows the readings:
+**If the model's pressure is above a reading's,** the largest such gap is rounded up to 0.01 bar, and
+is held as *spare pressure*. Every quote, search, mark and age treats your pipeline's pressure as that
+much higher. The pair stays the same, the printed pressures are still the model's own, and this follows
+the readings:
 
     The model is up to 0.18 bar above a reading, so every draw must hold that much above the pipeline's pressure
 
@@ -196,8 +197,8 @@ Proved:
   are blamed just when no pair has them.
 - With readings, a draw passes only if it clears your pipeline's pressure by as much as the model is
   above any reading's. That spare pressure is the fewest hundredths of a bar that will do.
-- With readings, the entered or best timing gets a line that says to take one, unless a reading at that
-  timing has at least the draw that's advised. That it's left out otherwise is only tested.
+- With readings, a draw that's advised for the entered or best timing comes with a line that says to
+  take one, unless one at that timing has so large a draw. That it's then left out is only tested.
 - At each reading, the calibrated model is no purer than your analyzer. That cycle is solved from a
   cold start. A quote may come from another start, which on some 1,700 varied plants moved the purity
   by at most 0.0005 points.
@@ -233,8 +234,8 @@ Only tested:
   is barely within reach, a tenth of a point can cost much or all of the output. Of another 400
   plants, 15 were quoted over 6% too high, one of them 39.4 L/min for 17.8. So leave a margin on the
   floor, even where there's no warning.
-- That short ticks don't make the search long. On generated hills it takes at most 4,000 timings, but
-  a few plants in a hundred take somewhat more.
+- That short ticks don't make the search long. At ticks of 0.001 s, one of 65 varied plants took 4,335
+  timings, and the rest under 4,000.
 - That the report warns just when the floor is barely within reach.
 - That a cycle settles at all, that the largest draw is found, that the quick search finds the best
   timing, and that purity breaks a tie. The most output is compared with a plain scan of the draws
